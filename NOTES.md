@@ -1,0 +1,26 @@
+# Notes
+
+## Open questions about the spec
+- **Who says which past years were dry, normal or wet?** The team supplies no such list, so the
+  command ranks the years by their rain in the outlook's months, and cuts them into thirds.
+- **Does a spell have to lie wholly inside a sensitive period?** Taken as no, which gives the higher
+  chance: a run damages the crop if it's long enough on any day of the period, even if it began
+  earlier. Dry days before planting aren't counted.
+- **What's the weather on the planting day?** Taken as unknown: it's as likely to be dry as any
+  counted day of that month and year type. Sowing only after rain isn't modeled.
+- **How little data is too little?** Taken as fewer than 20 counted pairs of days, after a dry day or
+  after a wet one, in any month that the date needs. `--min-pairs` changes that.
+- **What makes a window the safest?** Taken as the ten days in a row whose worst date has the lowest
+  chance. `--window` changes the length.
+- **How is an exact chance printed?** Its fraction has hundreds of digits, so the table rounds it to a
+  percentage, and `--exact` adds the fraction. Nothing is decided from a rounded number.
+
+## Rules that must always hold
+1. A missing reading is never taken for a dry day, and the days on either side of it are never
+   counted as following each other.
+2. A date's chance is exactly that of all the ways the weather could go that have a damaging spell,
+   weighted by the outlook. A season with several spells counts once.
+3. A dry run carries on across the end of a month or a year.
+4. A date that depends on too little data is never recommended.
+5. No window that could be recommended is safer than the one that is.
+6. A year is never put in a drier class than a year that had less rain.
