@@ -13,6 +13,14 @@ pub data Counts { pairs: Map<Pair, Size> }
 
 pub fn Counts.of(self, pair: Pair) -> Size { @pairs.get(pair) else 0 }
 
+// How often a day of this weather was followed by a dry day, and by a wet one.
+pub fn Counts.following(self, year_type: YearType, month: Month, before: Weather) -> (Size, Size) {
+  (
+    @of(Pair { year_type, month, before, after: :dry }),
+    @of(Pair { year_type, month, before, after: :wet }),
+  )
+}
+
 pub fn count(
   readings: Readings,
   season: Season,

@@ -1,0 +1,78 @@
+// One planting date's chance of a damaging spell, and whether there's enough data to trust it.
+import time { Date, Month }
+import ./crop { Crop }
+import ./fraction { Fraction }
+import ./outlook { Outlook }
+import ./spell { Day, Odds }
+import ./transitions { Counts, Weather }
+import ./years { YearType }
+
+pub type MinPairs = Int where it >= 1
+
+pub data Model { counts: Counts, crop: Crop, outlook: Outlook, min_pairs: MinPairs }
+
+// The number of pairs of days behind one of the model's odds.
+pub data Sample { year_type: YearType, month: Month, before: Weather, pairs: Int }
+
+pub data Assessment {
+  date: Date,
+  by_type: Map<YearType, Fraction>,  // It lacks a type that has no weight, or an empty sample.
+  chance: Fraction?,
+  shortage: Sample?,  // The smallest sample that the date depends on, if that's too small.
+}
+
+pub fn Model.assess(self, date: Date) -> Assessment {
+  require date.plus_days(@crop.last_sensitive_day()) is not none
+
+  last_date = date.plus_days(@crop.last_sensitive_day()) else panic("it's required")
+  months = date.through(last_date).map(each => each.month)
+  var by_type = Map<YearType, Fraction>()
+  for year_type in YearType.all {
+    if @outlook.weight(year_type) > 0 and @days(year_type, months) is some(days) {
+      by_type[year_type] = spell.damage_chance(days)
+    }
+  }
+
+  Assessment { date, chance: @outlook.blend(by_type), by_type, shortage: @shortage(months) }
+}
+
+// `months` has the month of each day from planting on. Odds are never made up for an empty sample.
+fn Model.days(self, year_type: YearType, months: [Month]) -> List<Day>? {
+  var days = List<Day>()
+  for age, month in months {
+    after_dry = try @odds(year_type, month, :dry)
+    after_wet = try @odds(year_type, month, :wet)
+    damaging_run = @crop.damaging_run(age)
+    if age == 0 {
+      // The weather before planting is unknown, so the day goes by all of its month's pairs.
+      pooled = Odds { dry: after_dry.dry + after_wet.dry, wet: after_dry.wet + after_wet.wet }
+      days.push(Day { after_dry: pooled, after_wet: pooled, damaging_run })
+    } else {
+      days.push(Day { after_dry, after_wet, damaging_run })
+    }
+  }
+
+  days
+}
+
+fn Model.odds(self, year_type: YearType, month: Month, before: Weather) -> Odds? {
+  (dry, wet) = @counts.following(year_type, month, before)
+  if dry + wet > 0 { Odds { dry, wet } } else { none }
+}
+
+fn Model.shortage(self, months: [Month]) -> Sample? {
+  var smallest: Sample? = none
+  for year_type in YearType.all {
+    if @outlook.weight(year_type) == 0 { continue }
+    for month in months {
+      for before in Weather.all {
+        (dry, wet) = @counts.following(year_type, month, before)
+        if dry + wet < (smallest?.pairs else @min_pairs) {
+          smallest = Sample { year_type, month, before, pairs: dry + wet }
+        }
+      }
+    }
+  }
+
+  smallest
+}

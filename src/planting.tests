@@ -1,0 +1,55 @@
+import ./helpers { day }
+import ./transitions { Pair }
+
+// `pairs` has dry-dry, dry-wet, wet-dry and wet-wet.
+fn Model.set(edit self, year_type: YearType, month: Month, pairs: [Size; 4]) {
+  for at, count in pairs {
+    pair = Pair { year_type, month, before: Weather.all[at / 2], after: Weather.all[at % 2] }
+    @counts.pairs[pair] = count
+  }
+}
+
+// The crop is damaged if its first three days are all dry. Normal years have no weight and no data.
+fn sample_model() -> Model {
+  var model = Model {
+    counts: Counts { pairs: Map() },
+    crop: Crop { periods: [crop.Period { first_day: 0, last_day: 2, dry_days: 3 }] },
+    outlook: Outlook { dry: 3, normal: 0, wet: 1 },
+    min_pairs: 20,
+  }
+
+  model.set(:dry, 12, [30, 10, 10, 10])
+  model.set(:dry, 1, [36, 4, 10, 30])
+  model.set(:wet, 12, [20, 20, 20, 20])
+  model.set(:wet, 1, [20, 20, 20, 20])
+  model
+}
+
+test "a run carries on into a new month and year, at that month's odds" {
+  assessment = sample_model().assess(day("2027-12-30"))
+  expect assessment.by_type.get(:dry)?.exact_text() == "9/20"  // 40/60 * 30/40 * 36/40
+  expect assessment.by_type.get(:wet)?.exact_text() == "1/8"
+  expect assessment.chance?.exact_text() == "59/160"  // 3/4 * 9/20 + 1/4 * 1/8
+  expect assessment.shortage is none
+}
+
+test "a date with too little data keeps its chance, and names its smallest sample" {
+  assessment = Model { ..sample_model(), min_pairs: each(21, 50) }.assess(day("2027-12-30"))
+  expect assessment.chance?.exact_text() == "59/160"
+  expect assessment.shortage == Sample { year_type: :dry, month: 12, before: :wet, pairs: 20 }
+}
+
+test "a date has no chance once its last sensitive day is in a month with no data" {
+  expect sample_model().assess(day("2028-01-29")).shortage is none
+  assessment = sample_model().assess(day("2028-01-30"))
+  expect assessment.chance is none
+  expect assessment.shortage == Sample { year_type: :dry, month: 2, before: :dry, pairs: 0 }
+}
+
+test "a leap day is one of the crop's days" {
+  var model = sample_model()
+  model.set(:dry, 2, [20, 20, 20, 20])
+  model.set(:wet, 2, [20, 20, 20, 20])
+  expect model.assess(day("2028-02-27")).chance?.exact_text() == "1/8"
+  expect model.assess(day("2027-02-27")).shortage?.month == 3
+}
