@@ -1,10 +1,11 @@
-// One planting date's chance of a damaging spell, and whether there's enough data to trust it.
+// Each planting date's chance of a damaging spell, and whether there's enough data to trust it.
 import time { Date, Month }
 import ./crop { Crop }
 import ./fraction { Fraction }
 import ./outlook { Outlook }
 import ./spell { Day, Odds }
 import ./transitions { Counts, Weather }
+import ./window { Window }
 import ./years { YearType }
 
 pub type MinPairs = Int where it >= 1
@@ -21,7 +22,21 @@ pub data Assessment {
   shortage: Sample?,  // The smallest sample that the date depends on, if that's too small.
 }
 
-pub fn Model.assess(self, date: Date) -> Assessment {
+pub data Advice { assessments: List<Assessment>, safest: Window? }
+
+pub fn Model.advise(self, dates: [Date], window_days: Int) -> Advice {
+  require window_days >= 1
+
+  assessments = dates.map(date => @assess(date))
+  trusted = assessments.map(assessment => assessment.trusted_chance())
+  Advice { assessments, safest: window.safest(trusted, window_days) }
+}
+
+fn Assessment.trusted_chance(self) -> Fraction? {
+  if @shortage is none { @chance } else { none }
+}
+
+fn Model.assess(self, date: Date) -> Assessment {
   require date.plus_days(@crop.last_sensitive_day()) is not none
 
   last_date = date.plus_days(@crop.last_sensitive_day()) else panic("it's required")
