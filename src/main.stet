@@ -31,6 +31,8 @@ data Options {
   min_pairs: MinPairs = 20,    // pairs of days needed for each month, year type and weather
   min_coverage: Percent = 80,  // percent of each season month that a year needs readings for
   missing: List<Text>,         // a code for a missing reading, such as -9999
+  counts: Bool,                // also print the counted pairs of days
+  exact: Bool,                 // also print each chance as a fraction
 } where from <= to, "--to is before --from"
 
 Options is cli.Cli {
@@ -74,10 +76,13 @@ fn run(options: Options) -> Outcome {
   counts = transitions.count(readings, options.season, year_types, options.wet_mm)
   model = Model { counts, crop: planted, outlook: options.outlook, min_pairs: options.min_pairs }
   advice = model.advise(dates, window_days)
-  sections = [
-    report.chances(advice.assessments, options.outlook),
-    report.recommendation(advice.assessments, advice.safest, window_days),
-  ]
+
+  left_out = years.left_out(readings, options.season, year_types)
+  var sections: List<Text> = [report.year_list(options.season, year_types, left_out)]
+  if options.counts { sections.push(report.pair_counts(model.counts)) }
+  sections.push(report.chances(advice.assessments, options.outlook))
+  if options.exact { sections.push(report.exact_chances(advice.assessments)) }
+  sections.push(report.recommendation(advice.assessments, advice.safest, window_days))
   Outcome { text: sections.join("\n"), has_recommendation: advice.safest is not none }
 }
 

@@ -29,6 +29,10 @@ test "it prints each date's chance and the safest window" with scenarios {
   with_tool(() => {
     expect run_command("{late_april} --min-pairs 5 --window 2") == CommandResult {
       stdout: """
+        Years classed as dry: 2001
+        Years classed as normal: 2002
+        Years classed as wet: 2003
+
         Chance of a damaging dry spell (outlook: 50.00% dry, 30.00% normal, 20.00% wet)
         planting    if dry  if normal  if wet  chance
         2027-04-28  59.48%     32.76%   0.00%  39.57%
@@ -51,6 +55,27 @@ test "with too little data it prints the chances, recommends nothing and exits w
     expect ran.stdout.ends_with(
       "\nNo recommendation: every 3-day window has a date with too little data.\n"
     )
+  })
+}
+
+test "--exact prints the fractions, and --counts the pairs behind them" with scenarios {
+  with_tool(() => {
+    lines = run_command("{late_april} --min-pairs 5 --exact --counts").stdout
+      .lines()
+      .map(line => Text(line))
+    expect lines.has("2027-04-28  459/1160")
+    expect lines.has("2027-04-30  -  excluded")
+    expect lines.has("years   month      dry>dry  dry>wet  wet>dry  wet>wet")
+    expect lines.has("dry     April           18        6        5        0")
+  })
+}
+
+test "a year with too many gaps is named, and changes no chance" with scenarios {
+  with_tool(() => {
+    before = run_command(late_april).stdout
+    write_file("rain.csv", three_aprils() + "2004-04-01,0\n2004-04-02,0\n")
+    expect run_command(late_april).stdout
+      == before.replace("wet: 2003\n", "wet: 2003\nYears left out for gaps: 2004\n")
   })
 }
 

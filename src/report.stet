@@ -4,8 +4,43 @@ import unicode
 import ./fraction { Fraction }
 import ./outlook { Outlook }
 import ./planting { Assessment, Sample }
+import ./season { Season }
+import ./transitions { Counts }
 import ./window { Window }
-import ./years { YearType }
+import ./years { YearType, YearTypes }
+
+pub fn year_list(season: Season, year_types: YearTypes, left_out: [Int]) -> Text {
+  var text = ""
+  for year_type in YearType.all {
+    members = year_types.keys().filter(year => year_types.get(year) == year_type)
+    text.add(year_line("Years classed as {year_type.name}", season, members))
+  }
+
+  if not left_out.is_empty() {
+    text.add(year_line("Years left out for gaps", season, left_out))
+  }
+
+  text
+}
+
+fn year_line(title: Str, season: Season, members: [Int]) -> Text {
+  names = members.sorted().map(year => season.year_name(year))
+  "{title}: {if names.is_empty() { "none" } else { names.join(" ") }}\n"
+}
+
+pub fn pair_counts(counts: Counts) -> Text {
+  var rows: List<List<Text>> = [["years", "month", "dry>dry", "dry>wet", "wet>dry", "wet>wet"]]
+  for year_type in YearType.all {
+    for month in 1..=12 {
+      (dry_dry, dry_wet) = counts.following(year_type, month, :dry)
+      (wet_dry, wet_wet) = counts.following(year_type, month, :wet)
+      labels: List<Text> = [year_type.name, time.month_names[month - 1]]
+      rows.push(labels + [dry_dry, dry_wet, wet_dry, wet_wet].map(count => "{count}"))
+    }
+  }
+
+  "Pairs of days\n" + unicode.format_table(rows, [:left, :left, :right, :right, :right, :right])
+}
 
 pub fn chances(assessments: [Assessment], outlook: Outlook) -> Text {
   var rows: List<List<Text>> = [["planting", "if dry", "if normal", "if wet", "chance"]]
@@ -28,6 +63,16 @@ fn describe(sample: Sample) -> Text {
   pairs = sample.pairs.with_noun("pair", "pairs")
   month = time.month_names[sample.month - 1]
   "{pairs} after a {sample.before.name} day in {month} of {sample.year_type.name} years"
+}
+
+pub fn exact_chances(assessments: [Assessment]) -> Text {
+  var text = "Exact chances\n"
+  for assessment in assessments {
+    mark = if assessment.shortage is none { "" } else { "  excluded" }
+    text.add("{assessment.date}  {assessment.chance?.exact_text() else "-"}{mark}\n")
+  }
+
+  text
 }
 
 pub fn recommendation(assessments: [Assessment], safest: Window?, length: Int) -> Text {

@@ -19,6 +19,12 @@ pub fn classify(readings: Readings, season: Season, min_coverage: Percent) -> Ye
   Map.of(totals.entry_list(), year => (year.key, third_of(year.value, all_totals)))
 }
 
+// The years that have readings, but no type.
+pub fn left_out(readings: Readings, season: Season, year_types: YearTypes) -> List<Int> {
+  on_record = Set.of(readings.map((date, _) => season.year_of(date)))
+  on_record.keys().filter(year => not year_types.has(year))
+}
+
 // Years that tie stand together in the middle of the ranks that they share, so they get one type.
 fn third_of(total: Fraction, all_totals: [Fraction]) -> YearType {
   drier = all_totals.count(other => other.is_below(total))
