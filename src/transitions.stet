@@ -27,17 +27,53 @@ pub fn count(
   year_types: YearTypes,
   wet_from: Millimeters,
 ) -> Counts {
-  var pairs = Map<Pair, Size>()
-  for date, rain in readings {
+  claim every pair: Pair {
+    result.of(pair)
+      == readings.keys().count(day => ends_on(day, pair, readings, season, year_types, wet_from))
+  }
+
+  // Gaps are never filled or bridged, so readings with a gap between each two give no pairs at all.
+  claim if every a, _ in readings {
+    every b, _ in readings { time.days_between(a, b) != 1 }
+  } {
+    result.pairs.is_empty()
+  }
+
+  var counts = Counts { pairs: Map() }
+  dates = readings.keys()
+  for at, date in dates {
+    invariant every pair: Pair {
+      counts.of(pair)
+        == dates[..at].count(day => ends_on(day, pair, readings, season, year_types, wet_from))
+    }
+
     year_type = year_types.get(season.year_of(date)) else continue
     day_before = date.plus_days(-1) else continue
     rain_before = readings.get(day_before) else continue
     before = weather(rain_before, wet_from)
-    after = weather(rain, wet_from)
-    pairs.get_or_insert(Pair { year_type, month: date.month, before, after }, 0) += 1
+    after = weather(readings[date], wet_from)
+    counts.pairs.get_or_insert(Pair { year_type, month: date.month, before, after }, 0) += 1
   }
 
-  Counts { pairs }
+  counts
+}
+
+spec fn ends_on(
+  date: Date,
+  pair: Pair,
+  readings: Readings,
+  season: Season,
+  year_types: YearTypes,
+  wet_from: Millimeters,
+) -> Bool {
+  date.month == pair.month
+    and year_types.get(season.year_of(date)) == pair.year_type
+    and was_read_as(readings, date.plus_days(-1), pair.before, wet_from)
+    and was_read_as(readings, date, pair.after, wet_from)
+}
+
+spec fn was_read_as(readings: Readings, date: Date?, kind: Weather, wet_from: Millimeters) -> Bool {
+  date is some(day) and readings.get(day) is some(rain) and (rain < wet_from) == (kind == :dry)
 }
 
 fn weather(rain: Millimeters, wet_from: Millimeters) -> Weather {
