@@ -1,5 +1,5 @@
 // Chooses the safest run of planting dates.
-import ./fraction { Fraction }
+import ./fraction { Fraction, is_less }
 
 // `start` is a position among the dates, and `worst` is the highest chance in the window.
 pub data Window { start: Size, worst: Fraction }
@@ -8,24 +8,67 @@ pub data Window { start: Size, worst: Fraction }
 // earliest of those. A date that's excluded has none for its chance.
 pub fn safest(chances: [Fraction?], length: Int) -> Window? {
   require length >= 1
+  claim if result is some(window) { is_worst(window.worst, chances, window.start, length) }
+
+  // If a window has no excluded date, one is chosen, and that window has a date that's no safer.
+  claim every start in 0..chances.size - length + 1 { is_no_safer(chances, start, length, result) }
 
   var best: Window? = none
   for start in 0..chances.size - length + 1 {
+    invariant if best is some(window) { is_worst(window.worst, chances, window.start, length) }
+    invariant every earlier in 0..start { is_no_safer(chances, earlier, length, best) }
+
     worst = worst_chance(chances, start, length) else continue
     if best is some(window) and not worst.is_below(window.worst) { continue }
+    prove every other: Fraction {
+      if best is some(window) and is_less(other, worst) { is_less(other, window.worst) }
+    } by {
+      if best is some(window) { fraction.order_is_transitive(other, window.worst, worst) }
+    }
+
     best = Window { start, worst }
   }
 
   best
 }
 
+spec fn is_allowed(chances: [Fraction?], start: Int, length: Int) -> Bool {
+  0 <= start <= chances.size - length
+    and every at in start..start + length { chances[at] is not none }
+}
+
+spec fn is_worst(worst: Fraction, chances: [Fraction?], start: Int, length: Int) -> Bool {
+  is_allowed(chances, start, length)
+    and (any at in start..start + length { chances[at] == worst })
+    and every at in start..start + length {
+      chances[at] is some(chance) and not is_less(worst, chance)
+    }
+}
+
+spec fn is_no_safer(chances: [Fraction?], start: Int, length: Int, chosen: Window?) -> Bool {
+  not is_allowed(chances, start, length)
+    or (chosen is some(window) and any at in start..start + length {
+      chances[at] is some(chance) and not is_less(chance, window.worst)
+    })
+}
+
 // It's none if any date in the window is excluded.
 fn worst_chance(chances: [Fraction?], start: Size, length: Int) -> Fraction? {
   require 1 <= length <= chances.size - start
+  claim (result is not none) == is_allowed(chances, start, length)
+  claim if result is some(found) { is_worst(found, chances, start, length) }
 
   var worst = try chances[start]
   for at in start + 1..start + length {
+    invariant is_worst(worst, chances, start, at - start)
+
     chance = try chances[at]
+    prove every other: Fraction {
+      if is_less(worst, chance) and is_less(chance, other) { is_less(worst, other) }
+    } by {
+      fraction.order_is_transitive(worst, other, chance)
+    }
+
     if worst.is_below(chance) { worst = chance }
   }
 
