@@ -1,7 +1,7 @@
 // Sorts the years on record into dry, normal and wet thirds, by the rain in their seasons.
 import big { Nat }
 import time { YearMonth }
-import ./fraction { Fraction, natural }
+import ./fraction { Fraction, is_less, natural }
 import ./gauge { Readings }
 import ./season { Season }
 
@@ -27,11 +27,36 @@ pub fn left_out(readings: Readings, season: Season, year_types: YearTypes) -> Li
 
 // Years that tie stand together in the middle of the ranks that they share, so they get one type.
 fn third_of(total: Fraction, all_totals: [Fraction]) -> YearType {
+  spec lead = all_totals.count(other => is_less(other, total))
+    - all_totals.count(other => is_less(total, other))
+  claim (result == :dry) == (3 * lead < -all_totals.size)
+  claim (result == :wet) == (3 * lead > all_totals.size)
+
   drier = all_totals.count(other => other.is_below(total))
   wetter = all_totals.count(other => total.is_below(other))
   if 3 * (wetter - drier) > all_totals.size { return :dry }
   if 3 * (drier - wetter) > all_totals.size { return :wet }
   :normal
+}
+
+// A year is never in a drier class than one that had less rain, or just as much.
+pub proof fn classes_follow_rain(less: Fraction, more: Fraction, all_totals: [Fraction]) {
+  require not is_less(more, less)
+  claim Int(third_of(less, all_totals)) <= Int(third_of(more, all_totals))
+
+  ranks_follow_rain(less, more, all_totals)
+}
+
+proof fn ranks_follow_rain(less: Fraction, more: Fraction, totals: [Fraction]) {
+  require not is_less(more, less)
+  claim totals.count(other => is_less(other, less)) <= totals.count(other => is_less(other, more))
+  claim totals.count(other => is_less(more, other)) <= totals.count(other => is_less(less, other))
+
+  if totals.last() is some(last) {
+    ranks_follow_rain(less, more, totals[..totals.size - 1])
+    fraction.order_is_transitive(last, more, less)
+    fraction.order_is_transitive(more, less, last)
+  }
 }
 
 // `rain` is in the smallest unit of a reading, since totals are only compared with each other.
