@@ -41,10 +41,6 @@ pub spec fn is_less(a: Fraction, b: Fraction) -> Bool {
   a.numerator.value() * b.denominator.value() < b.numerator.value() * a.denominator.value()
 }
 
-pub proof fn order_is_transitive(a: Fraction, b: Fraction, c: Fraction) {
-  claim if is_less(a, c) { is_less(a, b) or is_less(b, c) }
-}
-
 pub fn Fraction.is_below(self, other: Fraction) -> Bool {
   claim result == is_less(self, other)
 

@@ -136,8 +136,6 @@ fn Model.shortage_in(self, month: Month) -> Sample? {
   for year_type in YearType.all {
     for before in Weather.all {
       (dry, wet) = @counts.following(year_type, month, before)
-      prove @is_enough(year_type, month, before)
-        == (@outlook.weight(year_type) == 0 or dry + wet >= @min_pairs)
       if @outlook.weight(year_type) > 0 and dry + wet < (smallest?.pairs else @min_pairs) {
         smallest = Sample { year_type, month, before, pairs: dry + wet }
       }

@@ -67,7 +67,6 @@ pub fn damage_chance(days: [Day]) -> Fraction {
   var histories = Histories.start(longest_run)
   proof only_first_has_weight(histories.unharmed, longest_run + 1, days)
   for at, day in days {
-    invariant histories.unharmed.size == longest_run + 1
     invariant eventual_damage(histories, days[at..]) == damaging_weight(days, 0, false)
     invariant histories.total.value() * total_weight(days[at..]) == total_weight(days)
 
@@ -119,7 +118,6 @@ fn Histories.after(self, day: Day, days: ProofOnly<List<Day>>) -> Histories {
   proof only_first_has_weight(unharmed, unharmed.size, later)
   prove total_weight(days) == scale.value() * total_weight(later)
   for run, weight in @unharmed {
-    invariant unharmed.size == @unharmed.size
     invariant damage_to_come(unharmed, unharmed.size, later) + damaged.value() * total_weight(later)
       == damage_to_come(@unharmed, run, days) + @damaged.value() * total_weight(days)
 

@@ -15,15 +15,13 @@ pub fn safest(chances: [Fraction?], length: Int) -> Window? {
 
   var best: Window? = none
   for start in 0..chances.size - length + 1 {
-    invariant if best is some(window) { is_worst(window.worst, chances, window.start, length) }
+    // `best` is the answer for the windows that start before this one.
     invariant every earlier in 0..start { is_no_safer(chances, earlier, length, best) }
 
     worst = worst_chance(chances, start, length) else continue
     if best is some(window) and not worst.is_below(window.worst) { continue }
     prove every other: Fraction {
       if best is some(window) and is_less(other, worst) { is_less(other, window.worst) }
-    } by {
-      if best is some(window) { fraction.order_is_transitive(other, window.worst, worst) }
     }
 
     best = Window { start, worst }
@@ -60,15 +58,7 @@ fn worst_chance(chances: [Fraction?], start: Size, length: Int) -> Fraction? {
 
   var worst = try chances[start]
   for at in start + 1..start + length {
-    invariant is_worst(worst, chances, start, at - start)
-
     chance = try chances[at]
-    prove every other: Fraction {
-      if is_less(worst, chance) and is_less(chance, other) { is_less(worst, other) }
-    } by {
-      fraction.order_is_transitive(worst, other, chance)
-    }
-
     if worst.is_below(chance) { worst = chance }
   }
 

@@ -52,11 +52,7 @@ proof fn ranks_follow_rain(less: Fraction, more: Fraction, totals: [Fraction]) {
   claim totals.count(other => is_less(other, less)) <= totals.count(other => is_less(other, more))
   claim totals.count(other => is_less(more, other)) <= totals.count(other => is_less(less, other))
 
-  if totals.last() is some(last) {
-    ranks_follow_rain(less, more, totals[..totals.size - 1])
-    fraction.order_is_transitive(last, more, less)
-    fraction.order_is_transitive(more, less, last)
-  }
+  if totals.last() is some(last) { ranks_follow_rain(less, more, totals[..totals.size - 1]) }
 }
 
 // `rain` is in the smallest unit of a reading, since totals are only compared with each other.

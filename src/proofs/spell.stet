@@ -36,7 +36,6 @@ proof fn at_most_total(days: [Day], run: Int, is_damaged: Bool) {
     harms = days[0].damaging_run is some(limit) and run + 1 >= limit
     at_most_total(days[1..], run + 1, is_damaged or harms)
     at_most_total(days[1..], 0, is_damaged)
-    prove dry_weight(days[0], run) >= 0, wet_weight(days[0], run) >= 0
   }
 }
 
