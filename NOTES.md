@@ -24,3 +24,21 @@
 4. A date that depends on too little data is never recommended.
 5. No window that could be recommended is safer than the one that is.
 6. A year is never put in a drier class than a year that had less rain.
+
+## Other rules
+- A month's rain, for ranking years, is the mean of its readings times its length.
+- Years with equal totals all get the type at the middle of the ranks that they share.
+- A year that's left out for gaps adds no pairs to any type.
+- A month outside the season takes the type of the nearer season, or of the earlier one on a tie.
+- A pair belongs to the month and the year of its second day.
+- One year type holds from planting to the last sensitive day.
+- Odds are never smoothed or borrowed. An excluded date's chance is still printed, unless a sample
+  that it needs has no pairs at all. Then it's shown as `-`, as is a year type with no weight.
+- Of equally safe windows, the earliest is recommended.
+- With fewer than ten dates and no `--window`, the window is all of them. A `--window` that's longer
+  than the dates is refused.
+- Percentages are rounded half up, but only an exact 0 or 1 is shown as 0.00% or 100.00%. Others
+  that would round to those are shown as <0.01% and >99.99%.
+- A repeated date, a negative amount that isn't a `--missing` code, a number with more than six
+  decimals, and a period whose spell can't fit after planting are all refused.
+- A date with slashes is read with the day first.
