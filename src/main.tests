@@ -79,6 +79,97 @@ test "a year with too many gaps is named, and changes no chance" with scenarios 
   })
 }
 
+test "a reading that --missing names is left out, just as a blank one is" with scenarios {
+  with_tool(() => {
+    command = "{late_april} --counts --exact --min-pairs 5"
+    write_file("rain.csv", three_aprils().replace("2001-04-02,0", "2001-04-02,"))
+    with_blank = run_command(command)
+
+    // Two pairs are lost with that day, and none is gained by joining its neighbors.
+    expect with_blank.stdout.contains("dry     April           16        6        5        0\n")
+    code = each("999", "-9999", "falha")
+    write_file("rain.csv", three_aprils().replace("2001-04-02,0", "2001-04-02,{code}"))
+    expect run_command("{command} --missing 999 --missing -9999 --missing falha") == with_blank
+  })
+}
+
+test "999 is rain unless --missing names it" with scenarios {
+  with_tool(() => {
+    write_file("rain.csv", three_aprils().replace("2001-04-02,0", "2001-04-02,999"))
+    expect run_command("{late_april} --missing 888").stdout.contains("classed as wet: 2001\n")
+  })
+}
+
+// Whether 2004 gets a type, if its season is this one month and has this many readings.
+fn is_classed(month: Int, readings: Int, options: Str) -> Bool {
+  rows = List.filled_by(readings, at => "{at + 1}/{month}/2004,0\n")
+  write_file("rain.csv", "date,rain_mm\n{rows.join("")}")
+  ran = run_command("{late_april.replace("4-4", "{month}-{month}")} {options}")
+  has_type = ran.stdout.contains("Years classed as normal: 2004\n")
+  expect ran.stdout.contains("Years left out for gaps: 2004\n") == not has_type
+  has_type
+}
+
+test "a season month needs readings on 80% of its days, or what --min-coverage says"
+    with scenarios {
+  with_tool(() => {
+    // 24 of 30 days is just 80%, and 23 of 29 is between 79% and 80%.
+    expect is_classed(4, 24, "")
+    expect not is_classed(2, 23, "")
+    expect not is_classed(4, 24, "--min-coverage 81")
+    expect is_classed(2, 23, "--min-coverage 79")
+  })
+}
+
+test "a date needs 20 pairs, or what --min-pairs says" with scenarios {
+  // Two normal years, each with ten wet days that have a day after them.
+  var rain = "date,rain_mm\n"
+  for year in [2001, 2002] {
+    for day in 1..=30 {
+      rain.add("{day}/4/{year},{if day % 3 == 1 { 8 } else { 0 }}\n")
+    }
+  }
+
+  command = late_april.replace("50/30/20", "0/1/0") + " --window 1"
+  with_tool(() => {
+    write_file("rain.csv", rain)
+    expect run_command(command).exit_code == 0
+    expect run_command("{command} --min-pairs 21").exit_code == 1
+
+    // Rain on the record's last day has no day after it.
+    write_file(
+      "rain.csv",
+      rain.replace("28/4/2002,8", "28/4/2002,0").replace("30/4/2002,0", "30/4/2002,8"),
+    )
+    ran = run_command(command)
+    expect ran.exit_code == 1 and ran.stdout.contains("excluded: 19 pairs after a wet day in April")
+    expect run_command("{command} --min-pairs 19").exit_code == 0
+  })
+}
+
+test "a day is wet from 1 mm, or from what --wet-mm says" with scenarios {
+  with_tool(() => {
+    command = "{late_april} --counts --exact"
+    before = run_command(command)
+    write_file("rain.csv", three_aprils().replace(",0\n", ",0.999999\n").replace(",8\n", ",1\n"))
+    expect run_command(command) == before
+    write_file("rain.csv", three_aprils().replace(",0\n", ",7.999999\n"))
+    expect run_command("{command} --wet-mm 8") == before
+    write_file("rain.csv", three_aprils().replace(",8\n", ",0.2\n"))
+    expect run_command("{command} --wet-mm 0.2") == before
+  })
+}
+
+test "the window is ten days, or every date if there are fewer" with scenarios {
+  with_tool(() => {
+    (to, length) = each((9, 9), (10, 10), (11, 10))
+    ran = run_command("{inputs} --min-pairs 5 --from 2027-04-01 --to 2027-04-{to.zero_pad(2)}")
+    expect ran.stdout.contains(
+      "Safest {length}-day window: 2027-04-01 to 2027-04-{length.zero_pad(2)} "
+    )
+  })
+}
+
 fn refusal(arguments: Str) -> Text {
   ran = run_command(arguments)
   expect ran.exit_code == 2 and ran.stdout == ""
