@@ -1,10 +1,13 @@
 // Exact fractions of any size, which are never negative.
 import big { Nat }
+import ./ratio { Ratio }
 
 // A fraction isn't kept in lowest terms, since only printing needs that. So compare two of them
 // with `is_below`, and not with `==`.
 pub type Fraction { pub readonly numerator: Nat, pub readonly denominator: Nat }
   claim @denominator.value() > 0
+
+pub spec fn Fraction.value(self) -> Ratio { ratio.of(@numerator.value(), @denominator.value()) }
 
 pub fn Fraction.new(take numerator: Nat, take denominator: Nat) -> Fraction {
   require not denominator.is_zero()
@@ -27,6 +30,8 @@ pub fn natural(number: Int) -> Nat {
 }
 
 pub fn Fraction.plus(self, other: Fraction) -> Fraction {
+  claim result.value() == @value().plus(other.value())
+
   Fraction(
     @numerator.mul(other.denominator).add(other.numerator.mul(@denominator)),
     @denominator.mul(other.denominator),
@@ -34,6 +39,8 @@ pub fn Fraction.plus(self, other: Fraction) -> Fraction {
 }
 
 pub fn Fraction.times(self, other: Fraction) -> Fraction {
+  claim result.value() == @value().times(other.value())
+
   Fraction(@numerator.mul(other.numerator), @denominator.mul(other.denominator))
 }
 
