@@ -1,8 +1,11 @@
 // Each planting date's chance of a damaging spell, and whether there's enough data to trust it.
+part proofs/planting
+
 import time { Date, Month }
 import ./crop { Crop }
 import ./fraction { Fraction, is_less }
 import ./outlook { Outlook }
+import ./ratio { Ratio }
 import ./spell { Day, Odds }
 import ./transitions { Counts, Pair, Weather }
 import ./window { Window }
@@ -28,6 +31,10 @@ pub fn Model.advise(self, dates: [Date], window_days: Int) -> Advice {
   require window_days >= 1
   claim result.assessments.size == dates.size
   claim every at, assessment in result.assessments { assessment.date == dates[at] }
+  claim every assessment in result.assessments { @has_right_chances(assessment) }
+
+  // However many spells fit in a season, and whatever the weights are, no chance is over 100%.
+  claim every assessment in result.assessments { is_probability(assessment.chance) }
 
   // No recommended date has too little data, or a chance above the one that's given for the window.
   claim if result.safest is some(chosen) {
@@ -51,6 +58,76 @@ pub fn Model.advise(self, dates: [Date], window_days: Int) -> Advice {
   assessments = dates.map(date => @assess(date))
   trusted = assessments.map(assessment => assessment.trusted_chance())
   Advice { assessments, safest: window.safest(trusted, window_days) }
+}
+
+// Whichever chances an assessment gives are exact, whether or not its date is excluded.
+spec fn Model.has_right_chances(self, assessment: Assessment) -> Bool {
+  if assessment.chance is some(chance) and not chance.value().equals(@chance(assessment.date)) {
+    return false
+  }
+
+  every year_type, chance in assessment.by_type {
+    chance.value().equals(@chance_from(year_type, assessment.date, 0, 0))
+  }
+}
+
+spec fn is_probability(chance: Fraction?) -> Bool {
+  known = chance else return true
+  known.value().is_between(ratio.of(0, 1), ratio.of(1, 1))
+}
+
+// What a planting date's chance means.
+spec fn Model.chance(self, planted: Date) -> Ratio {
+  @outlook.weighted(
+    @chance_from(:dry, planted, 0, 0),
+    @chance_from(:normal, planted, 0, 0),
+    @chance_from(:wet, planted, 0, 0),
+  )
+}
+
+// The chance of damage on the day that's `age` days after planting, or later, if the `run` days
+// before it were dry. The first spell settles it, so a second can't be counted. The month only
+// sets the odds, so it can't end a run.
+spec fn Model.chance_from(self, year_type: YearType, planted: Date, age: Int, run: Int) -> Ratio {
+  decreases @crop.periods.sum(period => period.last_day) + 1 - age
+
+  if every period in @crop.periods { age > period.last_day } { return ratio.of(0, 1) }
+  month = month_at(planted, age)
+  dry = @pairs_for(year_type, month, age, run, :dry)
+  wet = @pairs_for(year_type, month, age, run, :wet)
+  if_dry = if @is_harmed(age, run + 1) {
+    ratio.of(1, 1)
+  } else {
+    @chance_from(year_type, planted, age + 1, run + 1)
+  }
+
+  if_wet = @chance_from(year_type, planted, age + 1, 0)
+  ratio.of(dry, dry + wet).times(if_dry).plus(ratio.of(wet, dry + wet).times(if_wet))
+}
+
+spec fn month_at(planted: Date, age: Int) -> Month {
+  time.date_of_epoch_day(time.epoch_day(planted) + age).month
+}
+
+spec fn Model.is_harmed(self, age: Int, run: Int) -> Bool {
+  any period in @crop.periods {
+    period.first_day <= age <= period.last_day and run >= period.dry_days
+  }
+}
+
+// How many of the pairs that a day goes by ended in this weather. The planting day goes by all of
+// its month's pairs, and a later day by those that began as it does.
+spec fn Model.pairs_for(
+  self,
+  year_type: YearType,
+  month: Month,
+  age: Int,
+  run: Int,
+  after: Weather,
+) -> Int {
+  from_dry = @counts.of(Pair { year_type, month, before: :dry, after })
+  from_wet = @counts.of(Pair { year_type, month, before: :wet, after })
+  if age == 0 { from_dry + from_wet } else if run > 0 { from_dry } else { from_wet }
 }
 
 spec fn Model.has_enough_data(self, planted: Date) -> Bool {
@@ -80,18 +157,29 @@ fn Assessment.trusted_chance(self) -> Fraction? {
 fn Model.assess(self, date: Date) -> Assessment {
   require date.plus_days(@crop.last_sensitive_day()) is not none
   claim result.date == date
+  claim @has_right_chances(result), is_probability(result.chance)
   claim (result.shortage is none) == @has_enough_data(date)
   claim if result.shortage is none { result.chance is not none }
 
   last_date = date.plus_days(@crop.last_sensitive_day()) else panic("it's required")
   months = date.through(last_date).map(each => each.month)
   var by_type = Map<YearType, Fraction>()
+  prove @is_calendar(months, date)
   for year_type in YearType.all {
+    invariant every each, chance in by_type {
+      chance.value().equals(@chance_from(each, date, 0, 0))
+    }
+
+    invariant every _, chance in by_type { is_probability(chance) }
+
     if @outlook.weight(year_type) > 0 and @days(year_type, months) is some(days) {
+      proof weights_give_chance(self, year_type, date, months, days, 0, 0)
       by_type[year_type] = spell.damage_chance(days)
     }
   }
 
+  proof blend_gives_chance(self, date, by_type)
+  proof blend_is_probability(@outlook, by_type)
   Assessment { date, chance: @outlook.blend(by_type), by_type, shortage: @shortage(months) }
 }
 
@@ -101,8 +189,13 @@ fn Model.days(self, year_type: YearType, months: [Month]) -> List<Day>? {
     result is not none
   }
 
+  claim if result is some(found) { @are_days(found, year_type, months) }
+
   var days = List<Day>()
   for age, month in months {
+    invariant days.size == age
+    invariant every at, day in days { @is_day(day, year_type, months[at], at) }
+
     after_dry = try @odds(year_type, month, :dry)
     after_wet = try @odds(year_type, month, :wet)
     damaging_run = @crop.damaging_run(age)

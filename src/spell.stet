@@ -4,6 +4,7 @@ part proofs/spell
 
 import big { Nat }
 import ./fraction { Fraction, natural }
+import ./ratio { Ratio }
 
 // How often the next day was dry, and how often it was wet.
 pub data Odds { dry: Size, wet: Size } where dry + wet > 0

@@ -90,3 +90,56 @@ proof fn no_days_left(unharmed: [Nat], count: Int, days: [Day]) {
 
   if count > 0 { no_days_left(unharmed, count - 1, days) }
 }
+
+pub spec fn chance(days: [Day], run: Int) -> Ratio {
+  ratio.of(damaging_weight(days, run, false), total_weight(days))
+}
+
+// The chance is that of a dry first day and damage from there, plus the same for a wet one.
+pub proof fn chance_by_first_day(days: [Day], run: Int, if_dry: Ratio, if_wet: Ratio) {
+  require days.size > 0
+  require if days[0].damaging_run is some(limit) and run + 1 >= limit {
+    if_dry == ratio.of(1, 1)
+  } else {
+    chance(days[1..], run + 1).equals(if_dry)
+  }
+
+  require chance(days[1..], 0).equals(if_wet)
+
+  spec odds = if run > 0 { days[0].after_dry } else { days[0].after_wet }
+  claim chance(days, run).equals(
+    ratio.of(odds.dry, odds.dry + odds.wet)
+      .times(if_dry)
+      .plus(ratio.of(odds.wet, odds.dry + odds.wet).times(if_wet))
+  )
+
+  damage_lasts(days[1..], run + 1)
+  other = if run > 0 { days[0].after_wet } else { days[0].after_dry }
+  harms = days[0].damaging_run is some(limit) and run + 1 >= limit
+  one_denominator(
+    odds.dry,
+    odds.wet,
+    other.dry + other.wet,
+    damaging_weight(days[1..], run + 1, harms),
+    damaging_weight(days[1..], 0, false),
+    total_weight(days[1..]),
+    if_dry,
+    if_wet,
+  )
+}
+
+proof fn one_denominator(
+  dry: Int,
+  wet: Int,
+  scale: Int,
+  after_dry: Int,
+  after_wet: Int,
+  total: Int,
+  if_dry: Ratio,
+  if_wet: Ratio,
+) {
+  require dry + wet > 0, scale > 0
+  require ratio.of(after_dry, total).equals(if_dry), ratio.of(after_wet, total).equals(if_wet)
+  claim ratio.of(dry * scale * after_dry + wet * scale * after_wet, (dry + wet) * scale * total)
+    .equals(ratio.of(dry, dry + wet).times(if_dry).plus(ratio.of(wet, dry + wet).times(if_wet)))
+}
