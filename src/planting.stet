@@ -36,6 +36,11 @@ pub fn Model.advise(self, dates: [Date], window_days: Int) -> Advice {
   // However many spells fit in a season, and whatever the weights are, no chance is over 100%.
   claim every assessment in result.assessments { is_probability(assessment.chance) }
 
+  // An excluded date says why, and keeps its chance unless a sample that it needs is empty.
+  claim every assessment in result.assessments {
+    (assessment.shortage is none) == @has_enough_data(assessment.date) and @is_explained(assessment)
+  }
+
   // No recommended date has too little data, or a chance above the one that's given for the window.
   claim if result.safest is some(chosen) {
     every at in chosen.start..chosen.start + window_days {
@@ -132,22 +137,39 @@ spec fn Model.pairs_for(
 
 spec fn Model.has_enough_data(self, planted: Date) -> Bool {
   every day: Date {
-    if any period in @crop.periods { 0 <= time.days_between(planted, day) <= period.last_day } {
-      @has_enough_pairs(day.month)
+    if @depends_on(planted, day) { @has_pairs(day.month, @min_pairs) }
+  }
+}
+
+spec fn Model.depends_on(self, planted: Date, day: Date) -> Bool {
+  any period in @crop.periods { 0 <= time.days_between(planted, day) <= period.last_day }
+}
+
+// Whether each of the month's samples has this many pairs, in each year type that has weight.
+spec fn Model.has_pairs(self, month: Month, at_least: Int) -> Bool {
+  every year_type: YearType {
+    every before: Weather {
+      @outlook.weight(year_type) == 0 or @sample_size(year_type, month, before) >= at_least
     }
   }
 }
 
-spec fn Model.has_enough_pairs(self, month: Month) -> Bool {
-  every year_type: YearType {
-    every before: Weather { @is_enough(year_type, month, before) }
+spec fn Model.sample_size(self, year_type: YearType, month: Month, before: Weather) -> Int {
+  @counts.of(Pair { year_type, month, before, after: :dry })
+    + @counts.of(Pair { year_type, month, before, after: :wet })
+}
+
+spec fn Model.is_explained(self, assessment: Assessment) -> Bool {
+  sample = assessment.shortage else return assessment.chance is not none
+  @is_too_small(sample) and (assessment.chance is none) == (sample.pairs == 0) and any day: Date {
+    @depends_on(assessment.date, day) and day.month == sample.month
   }
 }
 
-spec fn Model.is_enough(self, year_type: YearType, month: Month, before: Weather) -> Bool {
-  to_dry = @counts.of(Pair { year_type, month, before, after: :dry })
-  to_wet = @counts.of(Pair { year_type, month, before, after: :wet })
-  @outlook.weight(year_type) == 0 or to_dry + to_wet >= @min_pairs
+spec fn Model.is_too_small(self, sample: Sample) -> Bool {
+  @outlook.weight(sample.year_type) > 0
+    and sample.pairs == @sample_size(sample.year_type, sample.month, sample.before)
+    and sample.pairs < @min_pairs
 }
 
 fn Assessment.trusted_chance(self) -> Fraction? {
@@ -159,18 +181,21 @@ fn Model.assess(self, date: Date) -> Assessment {
   claim result.date == date
   claim @has_right_chances(result), is_probability(result.chance)
   claim (result.shortage is none) == @has_enough_data(date)
-  claim if result.shortage is none { result.chance is not none }
+  claim @is_explained(result)
 
   last_date = date.plus_days(@crop.last_sensitive_day()) else panic("it's required")
   months = date.through(last_date).map(each => each.month)
   var by_type = Map<YearType, Fraction>()
   prove @is_calendar(months, date)
-  for year_type in YearType.all {
-    invariant every each, chance in by_type {
-      chance.value().equals(@chance_from(each, date, 0, 0))
+  for at, year_type in YearType.all {
+    invariant every each: YearType {
+      by_type.has(each)
+        == (Int(each) < at and @outlook.weight(each) > 0 and @has_odds(each, months))
     }
 
-    invariant every _, chance in by_type { is_probability(chance) }
+    invariant every each, known in by_type { known.value().equals(@chance_from(each, date, 0, 0)) }
+
+    invariant every _, known in by_type { is_probability(known) }
 
     if @outlook.weight(year_type) > 0 and @days(year_type, months) is some(days) {
       proof weights_give_chance(self, year_type, date, months, days, 0, 0)
@@ -180,15 +205,16 @@ fn Model.assess(self, date: Date) -> Assessment {
 
   proof blend_gives_chance(self, date, by_type)
   proof blend_is_probability(@outlook, by_type)
-  Assessment { date, chance: @outlook.blend(by_type), by_type, shortage: @shortage(months) }
+  chance = @outlook.blend(by_type)
+  shortage = @shortage(months)
+  proof empty_samples_lose_chance(self, months, by_type, shortage)
+  prove every day in date.through(last_date) { @depends_on(date, day) }
+  Assessment { date, chance, by_type, shortage }
 }
 
 // `months` has the month of each day from planting on. Odds are never made up for an empty sample.
 fn Model.days(self, year_type: YearType, months: [Month]) -> List<Day>? {
-  claim if @outlook.weight(year_type) > 0 and every month in months { @has_enough_pairs(month) } {
-    result is not none
-  }
-
+  claim (result is not none) == @has_odds(year_type, months)
   claim if result is some(found) { @are_days(found, year_type, months) }
 
   var days = List<Day>()
@@ -217,13 +243,21 @@ fn Model.odds(self, year_type: YearType, month: Month, before: Weather) -> Odds?
 }
 
 fn Model.shortage(self, months: [Month]) -> Sample? {
-  claim (result is none) == every month in months { @has_enough_pairs(month) }
+  claim (result is none) == every month in months { @has_pairs(month, @min_pairs) }
+  claim if result is some(sample) {
+    @is_too_small(sample)
+      and months.has(sample.month)
+      and every month in months { @has_pairs(month, sample.pairs) }
+  }
 
   months.filter_map(month => @shortage_in(month)).min_by(sample => sample.pairs)
 }
 
 fn Model.shortage_in(self, month: Month) -> Sample? {
-  claim (result is none) == @has_enough_pairs(month)
+  claim (result is none) == @has_pairs(month, @min_pairs)
+  claim if result is some(sample) {
+    @is_too_small(sample) and sample.month == month and @has_pairs(month, sample.pairs)
+  }
 
   var smallest: Sample? = none
   for year_type in YearType.all {

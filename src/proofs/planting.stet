@@ -9,6 +9,12 @@ spec fn Model.is_calendar(self, months: [Month], planted: Date) -> Bool {
     and every age, month in months { month == month_at(planted, age) }
 }
 
+spec fn Model.has_odds(self, year_type: YearType, months: [Month]) -> Bool {
+  every month in months {
+    @sample_size(year_type, month, :dry) > 0 and @sample_size(year_type, month, :wet) > 0
+  }
+}
+
 spec fn Model.are_days(self, days: [Day], year_type: YearType, months: [Month]) -> Bool {
   days.size == months.size and every age, day in days { @is_day(day, year_type, months[age], age) }
 }
@@ -113,4 +119,20 @@ proof fn blend_is_probability(weights: Outlook, by_type: Map<YearType, Fraction>
       ratio.of(1, 1),
     )
   }
+}
+
+proof fn empty_samples_lose_chance(
+  model: Model,
+  months: [Month],
+  by_type: Map<YearType, Fraction>,
+  shortage: Sample?,
+) {
+  require every each: YearType {
+    by_type.has(each) == (model.outlook.weight(each) > 0 and model.has_odds(each, months))
+  }
+
+  require every month in months { model.has_pairs(month, shortage?.pairs else model.min_pairs) }
+  require if shortage is some(sample) { model.is_too_small(sample) and months.has(sample.month) }
+  claim (every each: YearType { model.outlook.weight(each) == 0 or by_type.has(each) })
+    == (shortage?.pairs != 0)
 }
