@@ -19,13 +19,38 @@ pub Season is FromText {
 
 fn parse_month(text: Str) -> Month? { Month.of(try text.to_int()) }
 
-pub fn Season.month_count(self) -> Int { (@last - @first).floor_mod(12) + 1 }
+// For claims, months are numbered on from one year into the next.
+pub spec fn month_number(year: Int, month: Int) -> Int { year * 12 + month - 1 }
+
+// The first and the last month of the season that starts in this year.
+pub spec fn Season.start(self, year: Int) -> Int { month_number(year, @first) }
+
+pub spec fn Season.end(self, year: Int) -> Int {
+  month_number(if @last < @first { year + 1 } else { year }, @last)
+}
+
+// How many months the date is outside that year's season.
+spec fn Season.distance(self, year: Int, date: Date) -> Int {
+  month = month_number(date.year, date.month)
+  max(0, max(@start(year) - month, month - @end(year)))
+}
+
+pub fn Season.month_count(self) -> Int {
+  claim every year: Int { result == @end(year) - @start(year) + 1 }
+
+  (@last - @first).floor_mod(12) + 1
+}
 
 pub fn Season.has(self, month: Month) -> Bool { (month - @first).floor_mod(12) < @month_count() }
 
 // The calendar year in which this date's season starts. A month outside the season goes with the
 // nearer one, or the earlier on a tie, so that sowing just ahead of a season belongs to it.
 pub fn Season.year_of(self, date: Date) -> Int {
+  claim every other: Int { @distance(result, date) <= @distance(other, date) }
+  claim every earlier: Int {
+    if earlier < result { @distance(result, date) < @distance(earlier, date) }
+  }
+
   lead_months = (12 - @month_count()) / 2
   (date.year * 12 + date.month - @first + lead_months).floor_div(12)
 }
