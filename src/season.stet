@@ -1,5 +1,5 @@
 // The months that an outlook is about, and the year that's built around them.
-import time { Date, Month }
+import time { Date, Month, Year, YearMonth }
 
 // It runs over New Year if `last` is below `first`.
 pub data Season { first: Month, last: Month }
@@ -41,7 +41,17 @@ pub fn Season.month_count(self) -> Int {
   (@last - @first).floor_mod(12) + 1
 }
 
-pub fn Season.has(self, month: Month) -> Bool { (month - @first).floor_mod(12) < @month_count() }
+// The months of the season that starts in this year. It's none if the calendar ends first.
+pub fn Season.months(self, year: Year) -> List<YearMonth>? {
+  claim (result is none) == (@end(year) > month_number(9999, 12))
+  claim if result is some(months) {
+    months.size == @month_count()
+      and every at, each in months { month_number(each.year, each.month) == @start(year) + at }
+  }
+
+  first = YearMonth { year, month: @first }
+  first.through(try first.plus_months(@month_count() - 1))
+}
 
 // The calendar year in which this date's season starts. A month outside the season goes with the
 // nearer one, or the earlier on a tie, so that sowing just ahead of a season belongs to it.

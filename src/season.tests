@@ -11,7 +11,8 @@ test "each month goes with the nearest season" {
 test "a season may run over New Year" {
   summer = Season { first: 11, last: 1 }
   expect Season.read("11-1") == summer
-  expect [10, 11, 12, 1, 2].map(month => summer.has(month)) == [false, true, true, true, false]
+  expect summer.months(1999)?.map(month => "{month}") == ["1999-11", "1999-12", "2000-01"]
+  expect summer.months(9999) is none
   expect summer.year_name(1999) == "1999/00"
   expect Season { first: 2, last: 5 }.year_name(1999) == "1999"
 }

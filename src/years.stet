@@ -1,9 +1,12 @@
 // Sorts the years on record into dry, normal and wet thirds, by the rain in their seasons.
+part proofs/years
+
 import big { Nat }
-import time { YearMonth }
+import time { Date, Year, YearMonth }
 import ./fraction { Fraction, is_less, natural }
-import ./gauge { Readings }
-import ./season { Season }
+import ./gauge { Millimeters, Readings }
+import ./ratio { Ratio }
+import ./season { Season, month_number }
 
 pub type YearType = dry | normal | wet
 
@@ -17,6 +20,49 @@ pub fn classify(readings: Readings, season: Season, min_coverage: Percent) -> Ye
   totals = season_totals(readings, season, min_coverage)
   all_totals = totals.values()
   Map.of(totals.entry_list(), year => (year.key, third_of(year.value, all_totals)))
+}
+
+type Entry = MapEntry<Date, Millimeters>
+
+spec fn is_covered(readings: Readings, season: Season, year: Int, min_coverage: Percent) -> Bool {
+  every month in season.start(year)..=season.end(year) {
+    has_coverage(readings, month, min_coverage)
+  }
+}
+
+spec fn has_coverage(readings: Readings, month: Int, min_coverage: Percent) -> Bool {
+  days_read(readings.entry_list(), month) * 100 >= length_of(month) * min_coverage
+}
+
+// What a season's rain means. Each month gives the mean of its readings times its length, so a
+// missing day is never taken for a dry one.
+spec fn season_rain(readings: Readings, season: Season, year: Int) -> Ratio {
+  rain_between(readings, season.start(year), season.end(year))
+}
+
+spec fn rain_between(readings: Readings, first: Int, last: Int) -> Ratio {
+  decreases last - first + 1
+
+  if last < first { return ratio.of(0, 1) }
+  entries = readings.entry_list()
+  rain_between(readings, first, last - 1)
+    .plus(ratio.of(rain_read(entries, last) * length_of(last), days_read(entries, last)))
+}
+
+spec fn length_of(month: Int) -> Int {
+  time.month_length(month.floor_div(12), month.floor_mod(12) + 1)
+}
+
+spec fn days_read(entries: [Entry], month: Int) -> Int {
+  entries.count(entry => month_number(entry.key.year, entry.key.month) == month)
+}
+
+spec fn rain_read(entries: [Entry], month: Int) -> Int {
+  entries.sum(entry => if month_number(entry.key.year, entry.key.month) == month {
+    entry.value.units
+  } else {
+    0
+  })
 }
 
 // The years that have readings, but no type.
@@ -47,45 +93,88 @@ pub proof fn classes_follow_rain(less: Fraction, more: Fraction, all_totals: [Fr
   ranks_follow_rain(less, more, all_totals)
 }
 
-proof fn ranks_follow_rain(less: Fraction, more: Fraction, totals: [Fraction]) {
-  require not is_less(more, less)
-  claim totals.count(other => is_less(other, less)) <= totals.count(other => is_less(other, more))
-  claim totals.count(other => is_less(more, other)) <= totals.count(other => is_less(less, other))
-
-  if totals.last() is some(last) { ranks_follow_rain(less, more, totals[..totals.size - 1]) }
-}
-
 // `rain` is in the smallest unit of a reading, since totals are only compared with each other.
 data MonthOnRecord { days: Int = 0, rain: Nat = Nat.zero() }
 
 fn season_totals(readings: Readings, season: Season, min_coverage: Percent) -> Map<Int, Fraction> {
-  var estimates = Map<Int, List<Fraction>>()
-  for month, recorded in months_on_record(readings) {
-    length = time.days_in_month(month.year, month.month)
-    if not season.has(month.month) or recorded.days * 100 < length * min_coverage { continue }
-
-    // A plain sum would count each missing day as one with no rain.
-    estimate = Fraction(recorded.rain.mul(natural(length)), natural(recorded.days))
-    estimates.get_or_insert(season.year_of(month.first_day()), []).push(estimate)
+  claim every year: Int {
+    result.has(year) == is_covered(readings, season, year, min_coverage)
   }
 
-  estimates.retain((_, months) => months.size == season.month_count())
-  Map.of(estimates.entry_list(), year => (year.key, sum(year.value)))
+  claim every year, total in result { total.value() == season_rain(readings, season, year) }
+
+  months = months_on_record(readings)
+  var totals = Map<Int, Fraction>()
+  proof covered_years_are_on_record(months, readings, season, min_coverage)
+  starts = months.keys().filter(month => month.month == season.first).map(month => month.year)
+  prove every year: Int {
+    if is_covered(readings, season, year, min_coverage) {
+      any start in starts { start == year }
+    }
+  }
+
+  for at, year in starts {
+    invariant every earlier in starts[..at] {
+      totals.has(earlier) == is_covered(readings, season, earlier, min_coverage)
+    }
+
+    invariant every each, _ in totals { is_covered(readings, season, each, min_coverage) }
+
+    totals[year] =
+      season_total(months, season, year, min_coverage, proof_only(readings)) else continue
+  }
+
+  totals
+}
+
+// It's none if any month of the season has too few readings.
+fn season_total(
+  months: Map<YearMonth, MonthOnRecord>,
+  season: Season,
+  year: Year,
+  min_coverage: Percent,
+  readings: ProofOnly<Readings>,
+) -> Fraction? {
+  proved require is_summary(months, readings.entry_list())
+  claim (result is not none) == is_covered(readings, season, year, min_coverage)
+  claim if result is some(total) { total.value() == season_rain(readings, season, year) }
+
+  var total = Fraction.of(0, 1)
+  proof covered_month_is_on_record(readings, season.end(year), min_coverage)
+  for at, month in try season.months(year) {
+    invariant total.value()
+      == rain_between(readings, season.start(year), season.start(year) + at - 1)
+    invariant every earlier in season.start(year)..season.start(year) + at {
+      has_coverage(readings, earlier, min_coverage)
+    }
+
+    prove has_coverage(readings, month_number(month.year, month.month), min_coverage)
+      == (months.get(month) is some(found)
+        and found.days * 100 >= time.days_in_month(month.year, month.month) * min_coverage)
+    recorded = try months.get(month)
+    length = time.days_in_month(month.year, month.month)
+    if recorded.days * 100 < length * min_coverage { return none }
+
+    // A plain sum would count each missing day as one with no rain.
+    total = total.plus(Fraction(recorded.rain.mul(natural(length)), natural(recorded.days)))
+  }
+
+  total
 }
 
 fn months_on_record(readings: Readings) -> Map<YearMonth, MonthOnRecord> {
+  claim is_summary(result, readings.entry_list())
+
   var months = Map<YearMonth, MonthOnRecord>()
+  spec var done = 0
   for date, rain in readings {
+    invariant is_summary(months, readings.entry_list()[..done])
+
     edit month = months.get_or_insert(date.year_month(), MonthOnRecord {})
     month.days += 1
     month.rain = month.rain.add(natural(rain.units))
+    spec done += 1
   }
 
   months
-}
-
-fn sum(fractions: [Fraction]) -> Fraction {
-  var total = Fraction.of(0, 1)
-  for each in fractions { total = total.plus(each) }
-  total
 }
