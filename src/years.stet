@@ -17,9 +17,52 @@ pub type Percent = Int where 1 <= it <= 100
 
 // A year needs readings on `min_coverage` percent of the days in each month of its season.
 pub fn classify(readings: Readings, season: Season, min_coverage: Percent) -> YearTypes {
+  claim every year: Int {
+    result.has(year) == is_covered(readings, season, year, min_coverage)
+  }
+
+  claim every year, year_type in result {
+    is_third(year_type, lead_of(readings, season, year, result.keys()), result.size)
+  }
+
+  // A year is never in a drier class than one that had less rain, or just as much.
+  claim every less, less_type in result {
+    every more, more_type in result {
+      if season_rain(readings, season, less).is_at_most(season_rain(readings, season, more)) {
+        Int(less_type) <= Int(more_type)
+      }
+    }
+  }
+
   totals = season_totals(readings, season, min_coverage)
   all_totals = totals.values()
-  Map.of(totals.entry_list(), year => (year.key, third_of(year.value, all_totals)))
+  year_types = Map.of(totals.entry_list(), year => (year.key, third_of(year.value, all_totals)))
+  prove year_types.keys() == totals.keys()
+  prove every year, total in totals {
+    lead_among(total, all_totals) == lead_of(readings, season, year, totals.keys())
+  } by {
+    leads_agree(readings, season, year, total, totals.keys(), all_totals)
+  }
+
+  prove every year, year_type in year_types {
+    totals.has(year) and is_third(year_type, lead_among(totals[year], all_totals), all_totals.size)
+  }
+
+  prove every year in year_types.keys() { season_rain(readings, season, year).is_known() }
+  proof thirds_follow_rain(readings, season, year_types)
+  year_types
+}
+
+// How many of the years had less rain than this one, less how many had more.
+spec fn lead_of(readings: Readings, season: Season, year: Int, years: [Int]) -> Int {
+  rain = season_rain(readings, season, year)
+  years.count(other => not rain.is_at_most(season_rain(readings, season, other)))
+    - years.count(other => not season_rain(readings, season, other).is_at_most(rain))
+}
+
+// Leads run from about minus the number of years to about plus it, and that range is cut in three.
+spec fn is_third(year_type: YearType, lead: Int, years: Int) -> Bool {
+  (year_type == :dry) == (3 * lead < -years) and (year_type == :wet) == (3 * lead > years)
 }
 
 type Entry = MapEntry<Date, Millimeters>
@@ -73,24 +116,13 @@ pub fn left_out(readings: Readings, season: Season, year_types: YearTypes) -> Li
 
 // Years that tie stand together in the middle of the ranks that they share, so they get one type.
 fn third_of(total: Fraction, all_totals: [Fraction]) -> YearType {
-  spec lead = all_totals.count(other => is_less(other, total))
-    - all_totals.count(other => is_less(total, other))
-  claim (result == :dry) == (3 * lead < -all_totals.size)
-  claim (result == :wet) == (3 * lead > all_totals.size)
+  claim is_third(result, lead_among(total, all_totals), all_totals.size)
 
   drier = all_totals.count(other => other.is_below(total))
   wetter = all_totals.count(other => total.is_below(other))
   if 3 * (wetter - drier) > all_totals.size { return :dry }
   if 3 * (drier - wetter) > all_totals.size { return :wet }
   :normal
-}
-
-// A year is never in a drier class than one that had less rain, or just as much.
-pub proof fn classes_follow_rain(less: Fraction, more: Fraction, all_totals: [Fraction]) {
-  require not is_less(more, less)
-  claim Int(third_of(less, all_totals)) <= Int(third_of(more, all_totals))
-
-  ranks_follow_rain(less, more, all_totals)
 }
 
 // `rain` is in the smallest unit of a reading, since totals are only compared with each other.

@@ -38,10 +38,57 @@ proof fn covered_years_are_on_record(
   }
 }
 
-proof fn ranks_follow_rain(less: Fraction, more: Fraction, totals: [Fraction]) {
-  require not is_less(more, less)
-  claim totals.count(other => is_less(other, less)) <= totals.count(other => is_less(other, more))
-  claim totals.count(other => is_less(more, other)) <= totals.count(other => is_less(less, other))
+spec fn lead_among(total: Fraction, totals: [Fraction]) -> Int {
+  totals.count(other => is_less(other, total)) - totals.count(other => is_less(total, other))
+}
 
-  if totals.last() is some(last) { ranks_follow_rain(less, more, totals[..totals.size - 1]) }
+proof fn leads_agree(
+  readings: Readings,
+  season: Season,
+  year: Int,
+  total: Fraction,
+  years: [Int],
+  totals: [Fraction],
+) {
+  require total.value() == season_rain(readings, season, year), years.size == totals.size
+  require every at, each in totals { each.value() == season_rain(readings, season, years[at]) }
+  claim lead_among(total, totals) == lead_of(readings, season, year, years)
+
+  if years.size > 0 {
+    leads_agree(readings, season, year, total, years[..years.size - 1], totals[..totals.size - 1])
+  }
+}
+
+proof fn thirds_follow_rain(readings: Readings, season: Season, year_types: YearTypes) {
+  require every year in year_types.keys() { season_rain(readings, season, year).is_known() }
+  require every year, year_type in year_types {
+    is_third(year_type, lead_of(readings, season, year, year_types.keys()), year_types.size)
+  }
+
+  claim every less, less_type in year_types {
+    every more, more_type in year_types {
+      if season_rain(readings, season, less).is_at_most(season_rain(readings, season, more)) {
+        Int(less_type) <= Int(more_type)
+      }
+    }
+  } by {
+    leads_follow_rain(readings, season, less, more, year_types.keys())
+  }
+}
+
+proof fn leads_follow_rain(readings: Readings, season: Season, less: Int, more: Int, years: [Int]) {
+  require every year in years { season_rain(readings, season, year).is_known() }
+  require season_rain(readings, season, less).is_at_most(season_rain(readings, season, more))
+  claim lead_of(readings, season, less, years) <= lead_of(readings, season, more, years)
+
+  if years.last() is some(last) {
+    leads_follow_rain(readings, season, less, more, years[..years.size - 1])
+    (low, high, other) = (
+      season_rain(readings, season, less),
+      season_rain(readings, season, more),
+      season_rain(readings, season, last),
+    )
+    if other.is_at_most(low) { ratio.order_is_transitive(other, low, high) }
+    if high.is_at_most(other) { ratio.order_is_transitive(low, high, other) }
+  }
 }
