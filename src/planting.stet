@@ -60,8 +60,20 @@ pub fn Model.advise(self, dates: [Date], window_days: Int) -> Advice {
     }
   }
 
+  // Of equally safe windows, it's the earliest.
+  claim if result.safest is some(chosen) {
+    every start in 0..chosen.start {
+      any at in start..start + window_days {
+        not @has_enough_data(dates[at])
+          or (result.assessments[at].chance is some(chance) and is_less(chosen.worst, chance))
+      }
+    }
+  }
+
   assessments = dates.map(date => @assess(date))
   trusted = assessments.map(assessment => assessment.trusted_chance())
+  prove every at, chance in trusted { (chance is not none) == @has_enough_data(dates[at]) }
+  prove every at, chance in trusted { chance is none or chance == assessments[at].chance }
   Advice { assessments, safest: window.safest(trusted, window_days) }
 }
 

@@ -12,11 +12,13 @@ pub fn safest(chances: [Fraction?], length: Int) -> Window? {
 
   // If a window has no excluded date, one is chosen, and that window has a date that's no safer.
   claim every start in 0..chances.size - length + 1 { is_no_safer(chances, start, length, result) }
+  claim if result is some(window) { is_earliest(window, chances, length) }
 
   var best: Window? = none
   for start in 0..chances.size - length + 1 {
     // `best` is the answer for the windows that start before this one.
     invariant every earlier in 0..start { is_no_safer(chances, earlier, length, best) }
+    invariant if best is some(window) { is_earliest(window, chances, length) }
 
     worst = worst_chance(chances, start, length) else continue
     if best is some(window) and not worst.is_below(window.worst) { continue }
@@ -48,6 +50,15 @@ spec fn is_no_safer(chances: [Fraction?], start: Int, length: Int, chosen: Windo
     or (chosen is some(window) and any at in start..start + length {
       chances[at] is some(chance) and not is_less(chance, window.worst)
     })
+}
+
+// Each earlier window has a date that's excluded, or less safe than all of this one's.
+spec fn is_earliest(window: Window, chances: [Fraction?], length: Int) -> Bool {
+  every start in 0..window.start {
+    not is_allowed(chances, start, length) or any at in start..start + length {
+      chances[at] is some(chance) and is_less(window.worst, chance)
+    }
+  }
 }
 
 // It's none if any date in the window is excluded.
