@@ -64,12 +64,39 @@ pub fn Fraction.exact_text(self) -> Text {
 // is written as 0.00%, and only the certain as 100.00%.
 pub fn Fraction.percent_text(self) -> Text {
   require @numerator.compare(@denominator) <= 0
+  spec nearest = nearest_hundredths(@value())
+  claim result.bytes
+    == if nearest == 0 and @numerator.value() > 0 {
+      "<0.01%".bytes
+    } else if nearest == 10_000 and @numerator.value() < @denominator.value() {
+      ">99.99%".bytes
+    } else {
+      signed_decimal(nearest / 100) + ".".bytes + zero_padded(nearest % 100, 2) + "%".bytes
+    }
 
   rounded = quotient(@numerator.mul(natural(20_000)).add(@denominator), @denominator.shl(1))
   hundredths = Int(rounded.to_u64() else panic("it's at most 10,000"))
+  prove hundredths
+    == (@numerator.value() * 20_000 + @denominator.value()) / (2 * @denominator.value())
+  proof halves_round_up(@value())
+  prove hundredths == nearest
   if hundredths == 0 and not @numerator.is_zero() { return "<0.01%" }
-  if hundredths == 10_000 and @numerator != @denominator { return ">99.99%" }
+  if hundredths == 10_000 and @numerator.compare(@denominator) < 0 { return ">99.99%" }
   "{hundredths / 100}.{(hundredths % 100).zero_pad(2)}%"
+}
+
+// A fraction in hundredths of a percent, with a half rounded up.
+spec fn nearest_hundredths(value: Ratio) -> Int {
+  if value.denominator <= 0 { return 0 }
+  whole = value.numerator * 10_000 / value.denominator
+  rest = value.numerator * 10_000 % value.denominator
+  if 2 * rest >= value.denominator { whole + 1 } else { whole }
+}
+
+proof fn halves_round_up(value: Ratio) {
+  require value.numerator >= 0, value.denominator > 0
+  claim nearest_hundredths(value)
+    == (value.numerator * 20_000 + value.denominator) / (2 * value.denominator)
 }
 
 fn quotient(dividend: Nat, divisor: Nat) -> Nat {
