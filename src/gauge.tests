@@ -1,3 +1,5 @@
+import ./helpers { day }
+
 fn listed(text: Str, codes: [Text] = []) -> Text {
   readings = parse(text, codes) catch mistake { return mistake.message }
   readings.map((date, rain) => "{date}={rain.text().without_trailing_zeros()}").join(" ")
@@ -43,4 +45,45 @@ test "a file has to have its columns and a reading" {
 test "a decimal comma between commas isn't read as its whole part" {
   expect listed("date,rain_mm\n2020-01-01,0,9\n")
     == "line 2: a row has a different number of cells than the header"
+}
+
+type Tenths = Int where 0 <= it <= 20_000
+type Mark = blank | word | code
+type Row = absent | missing(Mark) | reading(Tenths)
+
+test "a record reads back as just the readings that were written" (
+  rows: List<Row>,
+  is_brazilian: Bool,
+  is_reversed: Bool,
+) {
+  (separator, point) = if is_brazilian { (";", ",") } else { (",", ".") }
+  var lines: List<Text> = ["2020-02-24{separator}0"]
+  var expected = Map.of_pairs([(day("2020-02-24"), 0)])
+  for at, row in rows {
+    date = day("2020-02-25").plus_days(at) else panic("there are few rows")
+    cell: Text = match row {
+      :absent => continue
+      :missing(:blank) => ""
+      :missing(:word) => "NA"
+      :missing(:code) => "999{point}00"
+      :reading(tenths) => "{tenths / 10}{point}{tenths % 10}"
+    }
+
+    if row is :reading(tenths) and tenths != 9990 { expected[date] = tenths * 100_000 }
+    written = if is_brazilian { "{date.day}/{date.month}/{date.year}" } else { "{date}" }
+    lines.push("{written}{separator}{cell}")
+  }
+
+  if is_reversed { lines.reverse() }
+  readings = parse("date{separator}rain_mm\n{lines.join("\n")}", ["999"])
+  expect Map.of(readings.entry_list(), entry => (entry.key, entry.value.units)) == expected
+}
+
+test "a code matches a whole cell, and no amount that's only like it" {
+  amount = each("99", "9999", "99.9", "999.000001", "1999")
+  expect listed("date,rain_mm\n2020-01-01,{amount}\n", ["999"]) == "2020-01-01={amount}"
+}
+
+test "a code that isn't a number doesn't let other words through" {
+  expect listed("date,rain_mm\n2020-01-01,trace\n", ["falha"]).starts_with("line 2: rain_mm has to")
 }
