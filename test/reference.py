@@ -1,10 +1,11 @@
 #!/usr/bin/env python3
-"""Compares the built program, $PROGRAM, with a plain version, on random records that have gaps.
+"""Compares all that $PROGRAM prints with a plain version, on random records that have gaps.
 
 It has Python's calendar and fractions, and works backward from the last day, so it shares neither
 code nor method with the program.
 """
 import calendar
+import math
 import os
 import random
 import subprocess
@@ -12,11 +13,14 @@ from collections import Counter
 from datetime import date, timedelta
 from fractions import Fraction
 from functools import cache
+from itertools import zip_longest
 
 TYPES = ["dry", "normal", "wet"]
+WEATHER = {True: "dry", False: "wet"}
+DEFAULTS = {"wet-mm": 1, "min-pairs": 20, "min-coverage": 80, "window": 10}
 
 
-def classify(rain, first_month, month_count):
+def classify(rain, min_coverage, first_month, month_count):
     """Returns each classed year's type, by the year in which its season starts."""
     totals = {}
     for year in range(1995, 2010):
@@ -25,7 +29,7 @@ def classify(rain, first_month, month_count):
             y, m = divmod(year * 12 + first_month - 1 + later, 12)
             days = [date(y, m + 1, d + 1) for d in range(calendar.monthrange(y, m + 1)[1])]
             amounts = [rain[day] for day in days if day in rain]
-            if Fraction(len(amounts), len(days)) < Fraction(80, 100):
+            if Fraction(len(amounts), len(days)) < Fraction(min_coverage, 100):
                 break
             total += Fraction(sum(amounts), len(amounts)) * len(days)
         else:
@@ -61,17 +65,122 @@ def chance_in(kind, counts, periods, months):
     return from_day(0, 0)
 
 
+def percent(chance):
+    if chance is None:
+        return "-"
+    if 0 < chance < Fraction(1, 20_000):
+        return "<0.01%"
+    if 1 - Fraction(1, 20_000) <= chance < 1:
+        return ">99.99%"
+    return "%d.%02d%%" % divmod(math.floor(chance * 10_000 + Fraction(1, 2)), 100)
+
+
+def year_lines(types, on_record, first_month, month_count):
+    def names(years):
+        if first_month + month_count > 13:
+            return " ".join(f"{year}/{(year + 1) % 100:02}" for year in sorted(years))
+        return " ".join(map(str, sorted(years)))
+
+    lines = [
+        f"Years classed as {kind}: {names(y for y in types if types[y] == kind) or 'none'}"
+        for kind in TYPES
+    ]
+    left_out = on_record - types.keys()
+    return lines + ([f"Years left out for gaps: {names(left_out)}"] if left_out else [])
+
+
+def count_lines(counts):
+    return ["Pairs of days", "years month dry>dry dry>wet wet>dry wet>wet"] + [
+        f"{kind} {calendar.month_name[month]} "
+        + " ".join(str(counts[kind, month, a, b]) for a in WEATHER for b in WEATHER)
+        for kind in TYPES
+        for month in range(1, 13)
+    ]
+
+
+def expected(rain, periods, season, weights, dates, options, seen):
+    """Returns the exit code, and the lines of each part of the output."""
+    types = classify(rain, options["min-coverage"], *season)
+    is_dry = {day: amount < options["wet-mm"] for day, amount in rain.items()}
+    counts = Counter(
+        (types.get(nearest_season(day, *season)), day.month, is_dry[before], is_dry[day])
+        for day in rain
+        if (before := day - timedelta(1)) in rain
+    )
+    shares = {kind: Fraction(weight, sum(weights)) for kind, weight in zip(TYPES, weights)}
+    outlook = ", ".join(f"{percent(share)} {kind}" for kind, share in shares.items())
+    table = [
+        f"Chance of a damaging dry spell (outlook: {outlook})",
+        "planting if dry if normal if wet chance",
+    ]
+    exact, trusted = ["Exact chances"], []
+    for planted in dates:
+        months = [(planted + timedelta(n)).month for n in range(max(p[1] for p in periods) + 1)]
+        samples = [
+            (sum(counts[kind, month, before, after] for after in WEATHER), kind, month, before)
+            for month in months
+            for kind in TYPES
+            for before in WEATHER
+            if shares[kind]
+        ]
+        by_type = {
+            kind: chance_in(kind, counts, periods, months)
+            for kind in TYPES
+            if shares[kind] and all(sample[0] for sample in samples if sample[1] == kind)
+        }
+        fewest, kind, month, before = min(samples, key=lambda sample: sample[0])
+        chance = sum(shares[k] * by_type[k] for k in by_type) if fewest > 0 else None
+        is_excluded = fewest < options["min-pairs"]
+        row = [str(planted), *(percent(by_type.get(k)) for k in TYPES), percent(chance)]
+        if is_excluded:
+            row.append(f"excluded: {fewest} pair{'s' * (fewest != 1)} after a")
+            row.append(f"{WEATHER[before]} day in {calendar.month_name[month]} of {kind} years")
+        table.append(" ".join(row))
+        shown = "-" if chance is None else f"{chance.numerator}/{chance.denominator}"
+        exact.append(f"{planted} {shown}" + " excluded" * is_excluded)
+        trusted.append(None if is_excluded else chance)
+        seen.add("unknown" if fewest == 0 else "thin" if is_excluded else "trusted")
+
+    length = options["window"]
+    windows = [(trusted[at : at + length], at) for at in range(len(dates) - length + 1)]
+    allowed = [(max(chances), at) for chances, at in windows if None not in chances]
+    advice = f"No recommendation: every {length}-day window has a date with too little data."
+    if allowed:
+        worst, at = min(allowed)
+        advice = f"Safest {length}-day window: {dates[at]} to {dates[at + length - 1]}"
+        advice += f" (highest chance {percent(worst)})"
+        seen.add("all windows" if len(allowed) == len(windows) else "some windows")
+
+    years = year_lines(types, {nearest_season(day, *season) for day in rain}, *season)
+    return 0 if allowed else 1, [years, count_lines(counts), table, exact, [advice]]
+
+
 def check(seed, seen):
     rng = random.Random(seed)
+    choices = {
+        "wet-mm": Fraction(rng.choice(["0.2", "2", "5"])),
+        "min-pairs": rng.choice([1, 8, 15, 25]),
+        "min-coverage": rng.choice([50, 75, 90]),
+        "window": rng.randint(1, 8),
+    }
+    given = {name: value for name, value in choices.items() if rng.random() < 0.7}
+    options = DEFAULTS | given
+
+    # The amounts are halves of the threshold, so that many days are just on it, and years can tie.
     days = [date(1997, 1, 1) + timedelta(n) for n in range(rng.choice([800, 2500, 4000]))]
     gaps = rng.choice([0, 0.05, 0.12])
     wetness = {month: rng.choice([0.05, 0.3, 0.5, 0.6]) for month in range(1, 13)}
     rain = {
-        day: rng.choice([2, 3]) if rng.random() < wetness[day.month] else rng.choice([0, 1])
+        day: Fraction(options["wet-mm"], 2)
+        * rng.choice([2, 3] if rng.random() < wetness[day.month] else [0, 1])
         for day in days
         if rng.random() >= gaps
     }
-    rows = [f"{day},{rain.get(day, '')}\n" for day in days if day in rain or rng.random() < 0.5]
+    rows = [
+        f"{day},{float(rain[day]) if day in rain else rng.choice(['', 'NA', '999.0', '-9999'])}\n"
+        for day in days
+        if day in rain or rng.random() < 0.5
+    ]
     rng.shuffle(rows)
     periods = []
     for _ in range(rng.randint(1, 3)):
@@ -81,54 +190,27 @@ def check(seed, seen):
     weights = rng.choice([[45, 35, 20], [1, 1, 1], [0, 1, 0], [7, 0, 2]])
     start = date(2027, 6, 1) + timedelta(rng.randrange(365))
     dates = [start + timedelta(n) for n in range(45)]
-    length, min_pairs = rng.randint(1, 8), rng.choice([1, 8, 15, 25])
 
     with open("rain.csv", "w") as file:
         file.write("date,rain_mm\n" + "".join(rows))
     with open("crop.csv", "w") as file:
         file.write("first_day,last_day,dry_days\n" + "".join("%d,%d,%d\n" % p for p in periods))
-    arguments = f"""--rain rain.csv --crop crop.csv --exact --wet-mm 2 --window {length}
-        --season {first_month}-{(first_month + month_count - 2) % 12 + 1} --min-pairs {min_pairs}
-        --outlook {"/".join(map(str, weights))} --from {dates[0]} --to {dates[-1]}"""
+    arguments = f"""--rain rain.csv --crop crop.csv --exact --counts --missing 999 --missing -9999
+        --season {first_month}-{(first_month + month_count - 2) % 12 + 1}
+        --outlook {"/".join(map(str, weights))} --from {dates[0]} --to {dates[-1]}
+        {" ".join(f"--{name} {float(value):g}" for name, value in given.items())}"""
     ran = subprocess.run([os.environ["PROGRAM"], *arguments.split()], capture_output=True, text=True)
-    *_, exact, recommendation = ran.stdout.split("\n\n")
 
-    types = classify(rain, *season)
-    counts = Counter(
-        (types.get(nearest_season(day, *season)), day.month, rain[before] < 2, rain[day] < 2)
-        for before, day in zip(days, days[1:])
-        if before in rain and day in rain
-    )
-    shares = {kind: Fraction(w, sum(weights)) for kind, w in zip(TYPES, weights) if w}
-    lines, trusted = ["Exact chances"], []
-    for planted in dates:
-        months = [(planted + timedelta(n)).month for n in range(max(p[1] for p in periods) + 1)]
-        fewest = min(
-            counts[kind, month, before, True] + counts[kind, month, before, False]
-            for kind in shares
-            for month in months
-            for before in [True, False]
-        )
-        chance, shown = None, "-"
-        if fewest > 0:
-            chance = sum(shares[k] * chance_in(k, counts, periods, months) for k in shares)
-            shown = f"{chance.numerator}/{chance.denominator}"
-        lines.append(f"{planted}  {shown}" + ("  excluded" if fewest < min_pairs else ""))
-        trusted.append(chance if fewest >= min_pairs else None)
-        seen.add("unknown" if fewest == 0 else "thin" if fewest < min_pairs else "trusted")
-    assert exact.split("\n") == lines, f"seed {seed}: the chances differ"
-
-    windows = [(trusted[at : at + length], at) for at in range(len(dates) - length + 1)]
-    allowed = [(max(chances), at) for chances, at in windows if None not in chances]
-    assert ran.returncode == (0 if allowed else 1), f"seed {seed}: the exit code differs"
-    if allowed:
-        _, at = min(allowed)
-        expected = f"{dates[at]} to {dates[at + length - 1]}"
-        assert expected in recommendation, f"seed {seed}: the window differs"
-        seen.add("all windows" if len(allowed) == len(windows) else "some windows")
+    # The tests in src/ check how the columns are spaced.
+    printed = [" ".join(line.split()) for line in ran.stdout.splitlines()]
+    code, parts = expected(rain, periods, season, weights, dates, options, seen)
+    lines = "\n\n".join("\n".join(part) for part in parts).split("\n")
+    assert ran.returncode == code, f"seed {seed}: it exited with {ran.returncode}. {ran.stderr}"
+    for got, wanted in zip_longest(printed, lines):
+        assert got == wanted, f"seed {seed}: it printed\n{got}\nin place of\n{wanted}"
 
 
 seen = set()
-for seed in range(40):
+for seed in range(60):
     check(seed, seen)
 assert seen == {"unknown", "thin", "trusted", "all windows", "some windows"}, seen
