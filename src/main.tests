@@ -70,6 +70,15 @@ test "--exact prints the fractions, and --counts the pairs behind them" with sce
   })
 }
 
+test "--exact and --counts each add only their own part" with scenarios {
+  with_tool(() => {
+    option = each("--exact", "--counts")
+    printed = run_command("{late_april} {option}").stdout
+    expect printed.contains("Exact chances\n") == (option == "--exact")
+    expect printed.contains("Pairs of days\n") == (option == "--counts")
+  })
+}
+
 test "a year with too many gaps is named, and changes no chance" with scenarios {
   with_tool(() => {
     before = run_command(late_april).stdout
@@ -186,6 +195,16 @@ test "a wrong option is refused" with scenarios {
     for option in ["--window", "--wet-mm", "--min-pairs", "--min-coverage"] {
       expect refusal("{late_april} {option} 0").starts_with("dryspell: {option} ")
     }
+  })
+}
+
+test "the crop's last sensitive day may be the calendar's last day, and no later" with scenarios {
+  with_tool(() => {
+    write_file("crop.csv", "first_day,last_day,dry_days\n0,1,2\n2,9,2\n")
+    ran = run_command("{inputs} --from 9999-12-22 --to 9999-12-22")
+    expect ran.exit_code == 1 and ran.stdout.contains("\n9999-12-22 ")
+    expect refusal("{inputs} --from 9999-12-22 --to 9999-12-23")
+      == "dryspell: the crop's last sensitive day is after the year 9999"
   })
 }
 

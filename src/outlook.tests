@@ -12,6 +12,11 @@ test "the weight of an unknown year type isn't passed to the others" {
   expect blended("75/0.000001/25") is none
 }
 
+test "one year type may have all the weight" {
+  expect blended("1/0/0") == "1/2"
+  expect blended("0/0/1") == "1/10"
+}
+
 test "an outlook is three weights" {
   expect Outlook.read(each("", "1/2", "1/2/3/4", "0/0/0", "-1/1/1", "a/b/c", "45,35,20")) is none
 }

@@ -8,6 +8,15 @@ sh "$examples/make-rain.sh" > rain.csv
   --from 2027-09-15 --to 2028-01-31 > out
 test "$(tail -n 1 out)" = "Safest 10-day window: 2027-10-01 to 2027-10-10 (highest chance 21.68%)"
 
+# A report that couldn't be written isn't taken for a recommendation.
+if [ -c /dev/full ]; then
+  code=0
+  "$PROGRAM" --rain rain.csv --crop "$examples/maize.csv" --season 11-1 --outlook 45/35/20 \
+    --from 2027-09-15 --to 2028-01-31 > /dev/full 2> err || code=$?
+  test "$code" = 101
+  grep -q '^dryspell: the output is incomplete' err
+fi
+
 # Two centuries of rain, a crop that's sensitive for a year, and a year of planting dates.
 sh "$examples/make-rain.sh" 1821 2021 > rain.csv
 printf 'first_day,last_day,dry_days\n0,30,15\n31,365,60\n' > cassava.csv
