@@ -76,10 +76,7 @@ pub fn Fraction.percent_text(self) -> Text {
 
   rounded = quotient(@numerator.mul(natural(20_000)).add(@denominator), @denominator.shl(1))
   hundredths = Int(rounded.to_u64() else panic("it's at most 10,000"))
-  prove hundredths
-    == (@numerator.value() * 20_000 + @denominator.value()) / (2 * @denominator.value())
   proof halves_round_up(@value())
-  prove hundredths == nearest
   if hundredths == 0 and not @numerator.is_zero() { return "<0.01%" }
   if hundredths == 10_000 and @numerator.compare(@denominator) < 0 { return ">99.99%" }
   "{hundredths / 100}.{(hundredths % 100).zero_pad(2)}%"

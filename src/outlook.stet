@@ -72,13 +72,10 @@ pub proof fn weighted_is_between(
   require outlook.wet == 0 or wet.is_between(low, high)
   claim outlook.weighted(dry, normal, wet).is_between(low, high)
 
-  weighted = outlook.weighted(dry, normal, wet)
   weighted_keeps_order(outlook, [low, low, low], [dry, normal, wet])
   weighted_keeps_order(outlook, [dry, normal, wet], [high, high, high])
   shares_add_up_to_one(outlook, low)
   shares_add_up_to_one(outlook, high)
-  ratio.order_is_transitive(low, outlook.weighted(low, low, low), weighted)
-  ratio.order_is_transitive(weighted, outlook.weighted(high, high, high), high)
 }
 
 pub spec fn chance_of(by_type: Map<YearType, Fraction>, year_type: YearType) -> Ratio {
@@ -97,7 +94,6 @@ pub fn Outlook.blend(self, by_type: Map<YearType, Fraction>) -> Fraction? {
 
   var sum = Fraction.of(0, 1)
   for at, year_type in YearType.all {
-    invariant every earlier in YearType.all[..at] { @weight(earlier) == 0 or by_type.has(earlier) }
     invariant sum.value() == @weighted_before(at, by_type)
 
     if @weight(year_type) > 0 {

@@ -205,9 +205,8 @@ fn Model.assess(self, date: Date) -> Assessment {
         == (Int(each) < at and @outlook.weight(each) > 0 and @has_odds(each, months))
     }
 
+    // Each chance so far is the one that the calendar gives.
     invariant every each, known in by_type { known.value().equals(@chance_from(each, date, 0, 0)) }
-
-    invariant every _, known in by_type { is_probability(known) }
 
     if @outlook.weight(year_type) > 0 and @days(year_type, months) is some(days) {
       proof weights_give_chance(self, year_type, date, months, days, 0, 0)

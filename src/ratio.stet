@@ -30,16 +30,6 @@ pub spec fn Ratio.is_between(self, low: Ratio, high: Ratio) -> Bool {
 
 pub spec fn Ratio.equals(self, other: Ratio) -> Bool { @is_between(other, other) }
 
-pub proof fn order_is_transitive(a: Ratio, b: Ratio, c: Ratio) {
-  require a.is_at_most(b), b.is_at_most(c)
-  claim a.is_at_most(c)
-}
-
-pub proof fn times_keeps_order(factor: Ratio, less: Ratio, more: Ratio) {
-  require factor.is_known(), factor.numerator >= 0, less.is_at_most(more)
-  claim factor.times(less).is_at_most(factor.times(more))
-}
-
 pub proof fn plus_keeps_order(a: Ratio, above_a: Ratio, b: Ratio, above_b: Ratio) {
   require a.is_at_most(above_a), b.is_at_most(above_b)
   claim a.plus(b).is_at_most(above_a.plus(above_b))

@@ -19,6 +19,7 @@ pub proof fn weighted_keeps_order(outlook: Outlook, less: [Ratio], more: [Ratio]
   claim outlook.weighted(less[0], less[1], less[2])
     .is_at_most(outlook.weighted(more[0], more[1], more[2]))
 
+  // Each part keeps the order, and so does each of the two additions.
   part_keeps_order(outlook, outlook.dry, less[0], more[0])
   part_keeps_order(outlook, outlook.normal, less[1], more[1])
   part_keeps_order(outlook, outlook.wet, less[2], more[2])
@@ -38,10 +39,6 @@ pub proof fn weighted_keeps_order(outlook: Outlook, less: [Ratio], more: [Ratio]
 proof fn part_keeps_order(outlook: Outlook, weight: Weight, less: Ratio, more: Ratio) {
   require weight == 0 or less.is_at_most(more)
   claim outlook.part(weight, less).is_at_most(outlook.part(weight, more))
-
-  if weight > 0 {
-    ratio.times_keeps_order(ratio.of(weight.units, outlook.total_weight()), less, more)
-  }
 }
 
 proof fn shares_add_up_to_one(outlook: Outlook, chance: Ratio) {
@@ -52,6 +49,8 @@ proof fn shares_add_up_to_one(outlook: Outlook, chance: Ratio) {
   normal = outlook.part(outlook.normal, chance)
   wet = outlook.part(outlook.wet, chance)
   total = outlook.total_weight()
+
+  // The dry and normal parts make one share, and the wet part makes that up to the whole.
   shares_add_up(chance, total, dry, outlook.dry.units, normal, outlook.normal.units)
   shares_add_up(
     chance,

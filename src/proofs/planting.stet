@@ -48,9 +48,6 @@ proof fn weights_give_chance(
     weights_give_chance(model, year_type, planted, months, days, age + 1, run + 1)
     weights_give_chance(model, year_type, planted, months, days, age + 1, 0)
     prove model.is_day(days[age], year_type, month_at(planted, age), age)
-    prove model.is_harmed(age, run + 1)
-      == (days[age].damaging_run is some(limit) and run + 1 >= limit)
-    prove days[age..][1..] == days[age + 1..]
     if_dry = if model.is_harmed(age, run + 1) {
       ratio.of(1, 1)
     } else {
@@ -94,9 +91,6 @@ proof fn blend_gives_chance(model: Model, planted: Date, by_type: Map<YearType, 
       model.chance_from(:normal, planted, 0, 0),
       model.chance_from(:wet, planted, 0, 0),
     ]
-    prove model.outlook.weight(:dry) == 0 or by_type.has(:dry)
-    prove model.outlook.weight(:normal) == 0 or by_type.has(:normal)
-    prove model.outlook.weight(:wet) == 0 or by_type.has(:wet)
     outlook.weighted_keeps_order(model.outlook, given, exact)
     outlook.weighted_keeps_order(model.outlook, exact, given)
   }
@@ -107,9 +101,6 @@ proof fn blend_is_probability(weights: Outlook, by_type: Map<YearType, Fraction>
   claim is_probability(weights.blend(by_type))
 
   if weights.blend(by_type) is not none {
-    prove weights.weight(:dry) == 0 or by_type.has(:dry)
-    prove weights.weight(:normal) == 0 or by_type.has(:normal)
-    prove weights.weight(:wet) == 0 or by_type.has(:wet)
     outlook.weighted_is_between(
       weights,
       outlook.chance_of(by_type, :dry),

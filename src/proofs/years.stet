@@ -15,11 +15,6 @@ spec fn is_summary(months: Map<YearMonth, MonthOnRecord>, entries: [Entry]) -> B
 
 proof fn covered_month_is_on_record(readings: Readings, month: Int, min_coverage: Percent) {
   claim if has_coverage(readings, month, min_coverage) { 0 <= month <= month_number(9999, 12) }
-
-  count_range(
-    readings.entry_list(),
-    entry => month_number(entry.key.year, entry.key.month) == month,
-  )
 }
 
 proof fn covered_years_are_on_record(
@@ -83,12 +78,5 @@ proof fn leads_follow_rain(readings: Readings, season: Season, less: Int, more: 
 
   if years.last() is some(last) {
     leads_follow_rain(readings, season, less, more, years[..years.size - 1])
-    (low, high, other) = (
-      season_rain(readings, season, less),
-      season_rain(readings, season, more),
-      season_rain(readings, season, last),
-    )
-    if other.is_at_most(low) { ratio.order_is_transitive(other, low, high) }
-    if high.is_at_most(other) { ratio.order_is_transitive(low, high, other) }
   }
 }
