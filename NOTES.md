@@ -34,6 +34,7 @@
 - One year type holds from planting to the last sensitive day.
 - Odds are never smoothed or borrowed. An excluded date's chance is still printed, unless a sample
   that it needs has no pairs at all. Then it's shown as `-`, as is a year type with no weight.
+- An excluded date names the smallest sample that it depends on.
 - Of equally safe windows, the earliest is recommended.
 - With fewer than ten dates and no `--window`, the window is all of them. A `--window` that's longer
   than the dates is refused.
