@@ -198,6 +198,14 @@ test "a wrong option is refused" with scenarios {
   })
 }
 
+test "a second file or value is refused, and doesn't quietly replace the first" with scenarios {
+  with_tool(() => {
+    (option, value) = each(("--rain", "rain.csv"), ("--crop", "crop.csv"), ("--outlook", "1/1/1"))
+    expect refusal("{late_april} {option} {value}")
+      == "dryspell: {option} was given twice (see --help)"
+  })
+}
+
 test "the crop's last sensitive day may be the calendar's last day, and no later" with scenarios {
   with_tool(() => {
     write_file("crop.csv", "first_day,last_day,dry_days\n0,1,2\n2,9,2\n")
