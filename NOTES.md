@@ -43,3 +43,4 @@
 - A repeated date, a negative amount that isn't a `--missing` code, a number with more than six
   decimals, and a period whose spell can't fit after planting are all refused.
 - A date with slashes is read with the day first.
+- Only `--missing` may be given more than once.

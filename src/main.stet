@@ -47,7 +47,8 @@ Options is cli.Cli {
 data Outcome { text: Text, has_recommendation: Bool }
 
 fn main() -> u8 {
-  options = cli.read<Options>("dryspell") catch e { return cli.report(e) }
+  // Otherwise a second --rain or --crop would quietly replace the first.
+  options = cli.read<Options>("dryspell", reject_repeats: true) catch e { return cli.report(e) }
   outcome = run(options) catch mistake {
     return io.report(2, "dryspell: {system.unquoted_line(mistake.message)}")
   }
