@@ -53,3 +53,37 @@ test "a leap day is one of the crop's days" {
   expect model.assess(day("2028-02-27")).chance?.exact_text() == "1/8"
   expect model.assess(day("2027-02-27")).shortage?.month == 3
 }
+
+fn Model.set_both(edit self, month: Month, pairs: [Size; 4]) {
+  @set(:dry, month, pairs)
+  @set(:wet, month, pairs)
+}
+
+test "a date doesn't depend on what follows rain once it's too late for a new spell" {
+  // If January 31 is wet, the crop is safe whatever February 1 brings.
+  var model = sample_model()
+  after_wet = each(0, 1)
+  model.set_both(2, [20, 20, after_wet, after_wet])
+  advice = model.advise([day("2028-01-29"), day("2028-01-30")], 1)
+  expect advice.assessments[1].shortage is none
+  expect advice.safest?.start == 1
+
+  // 3/4 * (46/80 * 36/40 * 20/40) + 1/4 * 1/8
+  expect advice.assessments[1].chance?.exact_text() == "721/3200"
+}
+
+test "a date doesn't depend on what follows rain in a month that never has any" {
+  var model = sample_model()
+  model.set_both(7, [300, 0, 0, 0])
+  assessment = model.assess(day("2028-07-01"))
+  expect assessment.shortage is none
+  expect assessment.chance?.exact_text() == "1/1"
+}
+
+test "planting on a month's last day rests on all of that month's pairs together" {
+  var model = sample_model()
+  model.set_both(11, [9, 1, 1, 9])
+  expect model.assess(day("2027-11-30")).shortage is none
+  expect Model { ..model, min_pairs: 21 }.assess(day("2027-11-30")).shortage?.pairs == 20
+  expect model.assess(day("2027-11-29")).shortage?.pairs == 10
+}
