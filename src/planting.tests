@@ -87,3 +87,44 @@ test "planting on a month's last day rests on all of that month's pairs together
   expect Model { ..model, min_pairs: 21 }.assess(day("2027-11-30")).shortage?.pairs == 20
   expect model.assess(day("2027-11-29")).shortage?.pairs == 10
 }
+
+type Few = Int where 0 <= it <= 5
+
+data SmallPeriod { first_day: Few, more_days: Few, dry_days: Few }
+  where 1 <= dry_days <= first_day + more_days + 1
+
+type SmallCrop = List<SmallPeriod> where 1 <= it.size <= 3
+
+// Weather tends to last in these months, so no two effects of a sample can cancel each other.
+// `changes` counts the pairs in which it didn't, and 0 makes some weather impossible.
+test "a small sample excludes a date just when its odds can change the date's chance" (
+  periods: SmallCrop,
+  days_early: Few,
+  changes: [Few; 4],
+) {
+  planted = Date { year: 2027, month: 12, day: 31 - days_early }
+  var model = sample_model()
+  model.crop = Crop {
+    periods: periods.map(period => crop.Period {
+      first_day: period.first_day,
+      last_day: period.first_day + period.more_days,
+      dry_days: period.dry_days,
+    }),
+  }
+
+  model.set_both(12, [90, changes[0], changes[1], 90])
+  model.set_both(1, [90, changes[2], changes[3], 90])
+  (year_type, before) = (each(YearType.all), each(Weather.all))
+  var outcomes = List<Assessment>()
+  for (dry, wet) in [(1, 2), (2, 1), (0, 0)] {
+    model.counts.pairs[Pair { year_type, month: 1, before, after: :dry }] = dry
+    model.counts.pairs[Pair { year_type, month: 1, before, after: :wet }] = wet
+    outcomes.push(model.assess(planted))
+  }
+
+  chances = outcomes.map(outcome => outcome.chance?.exact_text())
+  matters = chances[0] != chances[1]
+  for outcome in outcomes { expect (outcome.shortage is not none) == matters }
+  expect chances[0] is not none
+  expect chances[2] == if matters { none } else { chances[0] }
+}
