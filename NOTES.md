@@ -8,8 +8,8 @@
   earlier. Dry days before planting aren't counted.
 - **What's the weather on the planting day?** Taken as unknown: it's as likely to be dry as any
   counted day of that month and year type. Sowing only after rain isn't modeled.
-- **How little data is too little?** Taken as fewer than 20 counted pairs of days, after a dry day or
-  after a wet one, in any month that the date needs. `--min-pairs` changes that.
+- **How little data is too little?** Taken as fewer than 20 counted pairs of days behind any odds that
+  the date's chance needs, however few years they come from. `--min-pairs` changes that.
 - **What makes a window the safest?** Taken as the ten days in a row whose worst date has the lowest
   chance. `--window` changes the length.
 - **How is an exact chance printed?** Its fraction has hundreds of digits, so the table rounds it to a
@@ -21,7 +21,7 @@
 2. A date's chance is exactly that of all the ways the weather could go that have a damaging spell,
    weighted by the outlook. A season with several spells counts once.
 3. A dry run carries on across the end of a month or a year.
-4. A date that depends on too little data is never recommended.
+4. A date that depends on too little data is never recommended, and no other date is excluded.
 5. No window that could be recommended is safer than the one that is.
 6. A year is never put in a drier class than a year that had less rain.
 
@@ -34,7 +34,8 @@
 - One year type holds from planting to the last sensitive day.
 - Odds are never smoothed or borrowed. An excluded date's chance is still printed, unless a sample
   that it needs has no pairs at all. Then it's shown as `-`, as is a year type with no weight.
-- An excluded date names the smallest sample that it depends on.
+- Weather that never came in a large enough sample has no chance, so a month that has never had rain
+  is taken to be dry for certain.
 - Of equally safe windows, the earliest is recommended.
 - With fewer than ten dates and no `--window`, the window is all of them. A `--window` that's longer
   than the dates is refused.

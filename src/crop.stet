@@ -35,6 +35,13 @@ pub fn Crop.last_sensitive_day(self) -> Size {
   @periods.map(period => period.last_day).max() else panic("a crop has a period")
 }
 
+// Whether there would be damage if it never rained from this day on, after `run` dry days.
+pub fn Crop.is_at_risk(self, day: Size, run: Size) -> Bool {
+  @periods.any(period => {
+    day <= period.last_day and run + period.last_day - day + 1 >= period.dry_days
+  })
+}
+
 // The shortest dry run that does damage on this day. Where periods overlap, the stricter one
 // counts.
 pub fn Crop.damaging_run(self, day: Int) -> Size? {

@@ -49,9 +49,9 @@ test "it prints each date's chance and the safest window" with scenarios {
 test "with too little data it prints the chances, recommends nothing and exits with 1"
     with scenarios {
   with_tool(() => {
-    ran = run_command("{late_april} --min-pairs 6")
+    ran = run_command("{late_april} --min-pairs 16")
     expect ran.exit_code == 1
-    expect ran.stdout.contains("39.57%  excluded: 5 pairs after a wet day in April of dry years\n")
+    expect ran.stdout.contains("39.57%  excluded: 15 pairs after a dry day in April of wet years\n")
     expect ran.stdout.ends_with(
       "\nNo recommendation: every 3-day window has a date with too little data.\n"
     )
@@ -142,6 +142,7 @@ test "a date needs 20 pairs, or what --min-pairs says" with scenarios {
   command = late_april.replace("50/30/20", "0/1/0") + " --window 1"
   with_tool(() => {
     write_file("rain.csv", rain)
+    write_file("crop.csv", "first_day,last_day,dry_days\n1,1,1\n")
     expect run_command(command).exit_code == 0
     expect run_command("{command} --min-pairs 21").exit_code == 1
 

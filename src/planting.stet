@@ -15,12 +15,13 @@ pub type MinPairs = Int where it >= 1
 
 pub data Model { counts: Counts, crop: Crop, outlook: Outlook, min_pairs: MinPairs }
 
-// The number of pairs of days behind one of the model's odds.
-pub data Sample { year_type: YearType, month: Month, before: Weather, pairs: Int }
+// The number of pairs of days behind one of the model's odds. `before` is none for the planting
+// day's, which go by all of its month's pairs.
+pub data Sample { year_type: YearType, month: Month, before: Weather?, pairs: Int } where pairs >= 0
 
 pub data Assessment {
   date: Date,
-  by_type: Map<YearType, Fraction>,  // It lacks a type that has no weight, or an empty sample.
+  by_type: Map<YearType, Fraction>,  // It lacks a type that has no weight, or no known chance.
   chance: Fraction?,
   shortage: Sample?,  // The smallest sample that the date depends on, if that's too small.
 }
@@ -40,6 +41,9 @@ pub fn Model.advise(self, dates: [Date], window_days: Int) -> Advice {
   claim every assessment in result.assessments {
     (assessment.shortage is none) == @has_enough_data(assessment.date) and @is_explained(assessment)
   }
+
+  // A year type's own chance is given if it has weight, and needs no empty sample.
+  claim every assessment in result.assessments { @has_known_types(assessment) }
 
   // No recommended date has too little data, or a chance above the one that's given for the window.
   claim if result.safest is some(chosen) {
@@ -108,17 +112,19 @@ spec fn Model.chance(self, planted: Date) -> Ratio {
 spec fn Model.chance_from(self, year_type: YearType, planted: Date, age: Int, run: Int) -> Ratio {
   decreases @crop.periods.sum(period => period.last_day) + 1 - age
 
-  if every period in @crop.periods { age > period.last_day } { return ratio.of(0, 1) }
+  if @is_safe(age, run) { return ratio.of(0, 1) }
   month = month_at(planted, age)
   dry = @pairs_for(year_type, month, age, run, :dry)
   wet = @pairs_for(year_type, month, age, run, :wet)
-  if_dry = if @is_harmed(age, run + 1) {
+
+  // Weather that never comes adds 0 times 1, even if what would follow it is unknown.
+  if_dry = if @is_harmed(age, run + 1) or dry == 0 {
     ratio.of(1, 1)
   } else {
     @chance_from(year_type, planted, age + 1, run + 1)
   }
 
-  if_wet = @chance_from(year_type, planted, age + 1, 0)
+  if_wet = if wet == 0 { ratio.of(1, 1) } else { @chance_from(year_type, planted, age + 1, 0) }
   ratio.of(dry, dry + wet).times(if_dry).plus(ratio.of(wet, dry + wet).times(if_wet))
 }
 
@@ -129,6 +135,13 @@ spec fn month_at(planted: Date, age: Int) -> Month {
 spec fn Model.is_harmed(self, age: Int, run: Int) -> Bool {
   any period in @crop.periods {
     period.first_day <= age <= period.last_day and run >= period.dry_days
+  }
+}
+
+// Whether each period is over, or ends too soon for this run or a later one to harm it.
+spec fn Model.is_safe(self, age: Int, run: Int) -> Bool {
+  every period in @crop.periods {
+    period.last_day < age or period.last_day < age - run + period.dry_days - 1
   }
 }
 
@@ -148,40 +161,59 @@ spec fn Model.pairs_for(
 }
 
 spec fn Model.has_enough_data(self, planted: Date) -> Bool {
-  every day: Date {
-    if @depends_on(planted, day) { @has_pairs(day.month, @min_pairs) }
+  every sample: Sample {
+    if @depends_on(planted, sample) { sample.pairs >= @min_pairs }
   }
 }
 
-spec fn Model.depends_on(self, planted: Date, day: Date) -> Bool {
-  any period in @crop.periods { 0 <= time.days_between(planted, day) <= period.last_day }
+spec fn Model.depends_on(self, planted: Date, sample: Sample) -> Bool {
+  @outlook.weight(sample.year_type) > 0 and @is_needed_from(sample, planted, 0, 0)
 }
 
-// Whether each of the month's samples has this many pairs, in each year type that has weight.
-spec fn Model.has_pairs(self, month: Month, at_least: Int) -> Bool {
+// Whether the weather can lead from here to a day that goes by this sample, with the crop neither
+// harmed nor safe yet.
+spec fn Model.is_needed_from(self, sample: Sample, planted: Date, age: Int, run: Int) -> Bool {
+  decreases @crop.periods.sum(period => period.last_day) + 1 - age
+
+  if @is_safe(age, run) { return false }
+  month = month_at(planted, age)
+  dry = @pairs_for(sample.year_type, month, age, run, :dry)
+  wet = @pairs_for(sample.year_type, month, age, run, :wet)
+  (sample.month == month and sample.pairs == dry + wet and is_day_before(sample.before, age, run))
+    or (dry > 0
+      and not @is_harmed(age, run + 1)
+      and @is_needed_from(sample, planted, age + 1, run + 1))
+    or (wet > 0 and @is_needed_from(sample, planted, age + 1, 0))
+}
+
+spec fn is_day_before(before: Weather?, age: Int, run: Int) -> Bool {
+  weather = before else return age == 0
+  age != 0 and (weather == :dry) == (run > 0)
+}
+
+spec fn Model.has_known_types(self, assessment: Assessment) -> Bool {
   every year_type: YearType {
-    every before: Weather {
-      @outlook.weight(year_type) == 0 or @sample_size(year_type, month, before) >= at_least
+    assessment.by_type.has(year_type)
+      == (@outlook.weight(year_type) > 0 and @has_odds(year_type, assessment.date, 0, 0))
+  }
+}
+
+spec fn Model.has_odds(self, year_type: YearType, planted: Date, age: Int, run: Int) -> Bool {
+  every sample: Sample {
+    if sample.year_type == year_type and @is_needed_from(sample, planted, age, run) {
+      sample.pairs > 0
     }
   }
 }
 
-spec fn Model.sample_size(self, year_type: YearType, month: Month, before: Weather) -> Int {
-  @counts.of(Pair { year_type, month, before, after: :dry })
-    + @counts.of(Pair { year_type, month, before, after: :wet })
-}
-
 spec fn Model.is_explained(self, assessment: Assessment) -> Bool {
   sample = assessment.shortage else return assessment.chance is not none
-  @is_too_small(sample) and (assessment.chance is none) == (sample.pairs == 0) and any day: Date {
-    @depends_on(assessment.date, day) and day.month == sample.month
-  }
-}
-
-spec fn Model.is_too_small(self, sample: Sample) -> Bool {
-  @outlook.weight(sample.year_type) > 0
-    and sample.pairs == @sample_size(sample.year_type, sample.month, sample.before)
+  @depends_on(assessment.date, sample)
     and sample.pairs < @min_pairs
+    and (assessment.chance is none) == (sample.pairs == 0)
+    and every other: Sample {
+      if @depends_on(assessment.date, other) { sample.pairs <= other.pairs }
+    }
 }
 
 fn Assessment.trusted_chance(self) -> Fraction? {
@@ -193,92 +225,123 @@ fn Model.assess(self, date: Date) -> Assessment {
   claim result.date == date
   claim @has_right_chances(result), is_probability(result.chance)
   claim (result.shortage is none) == @has_enough_data(date)
-  claim @is_explained(result)
+  claim @is_explained(result), @has_known_types(result)
 
   last_date = date.plus_days(@crop.last_sensitive_day()) else panic("it's required")
   months = date.through(last_date).map(each => each.month)
-  var by_type = Map<YearType, Fraction>()
+  var by_type = Map<YearType, Fraction>(), needed = List<Sample>()
   prove @is_calendar(months, date)
   for at, year_type in YearType.all {
+    invariant every sample: Sample {
+      needed.has(sample) == (Int(sample.year_type) < at and @depends_on(date, sample))
+    }
+
     invariant every each: YearType {
       by_type.has(each)
-        == (Int(each) < at and @outlook.weight(each) > 0 and @has_odds(each, months))
+        == (Int(each) < at and @outlook.weight(each) > 0 and @has_odds(each, date, 0, 0))
     }
 
     // Each chance so far is the one that the calendar gives.
     invariant every each, known in by_type { known.value().equals(@chance_from(each, date, 0, 0)) }
 
-    if @outlook.weight(year_type) > 0 and @days(year_type, months) is some(days) {
+    if @outlook.weight(year_type) == 0 { continue }
+    samples = @needed_samples(year_type, months, proof_only(date))
+    if samples.all(sample => sample.pairs > 0) {
+      days = @days(year_type, months)
       proof weights_give_chance(self, year_type, date, months, days, 0, 0)
       by_type[year_type] = spell.damage_chance(days)
     }
+
+    needed.append(samples)
   }
 
   proof blend_gives_chance(self, date, by_type)
   proof blend_is_probability(@outlook, by_type)
   chance = @outlook.blend(by_type)
-  shortage = @shortage(months)
-  proof empty_samples_lose_chance(self, months, by_type, shortage)
-  prove every day in date.through(last_date) { @depends_on(date, day) }
+  shortage = needed.filter(sample => sample.pairs < @min_pairs).min_by(sample => sample.pairs)
+  prove (chance is none) == any sample in needed { sample.pairs == 0 }
   Assessment { date, chance, by_type, shortage }
 }
 
-// `months` has the month of each day from planting on. Odds are never made up for an empty sample.
-fn Model.days(self, year_type: YearType, months: [Month]) -> List<Day>? {
-  claim (result is not none) == @has_odds(year_type, months)
-  claim if result is some(found) { @are_days(found, year_type, months) }
+// The samples whose odds a date's chance rests on. `months` has the month of each day from planting
+// on.
+fn Model.needed_samples(
+  self,
+  year_type: YearType,
+  months: [Month],
+  planted: ProofOnly<Date>,
+) -> List<Sample> {
+  proved require @is_calendar(months, planted)
+  claim every sample: Sample {
+    result.has(sample) == (sample.year_type == year_type and @is_needed_from(sample, planted, 0, 0))
+  }
 
-  var days = List<Day>()
+  var samples = List<Sample>()
+  var runs: List<Size> = [0]  // The dry runs that an unharmed crop can have behind it.
   for age, month in months {
-    invariant days.size == age
-    invariant every at, day in days { @is_day(day, year_type, months[at], at) }
-
-    after_dry = try @odds(year_type, month, :dry)
-    after_wet = try @odds(year_type, month, :wet)
-    damaging_run = @crop.damaging_run(age)
-    if age == 0 {
-      // The weather before planting is unknown, so the day goes by all of its month's pairs.
-      pooled = Odds { dry: after_dry.dry + after_wet.dry, wet: after_dry.wet + after_wet.wet }
-      days.push(Day { after_dry: pooled, after_wet: pooled, damaging_run })
-    } else {
-      days.push(Day { after_dry, after_wet, damaging_run })
-    }
-  }
-
-  days
-}
-
-fn Model.odds(self, year_type: YearType, month: Month, before: Weather) -> Odds? {
-  (dry, wet) = @counts.following(year_type, month, before)
-  if dry + wet > 0 { Odds { dry, wet } } else { none }
-}
-
-fn Model.shortage(self, months: [Month]) -> Sample? {
-  claim (result is none) == every month in months { @has_pairs(month, @min_pairs) }
-  claim if result is some(sample) {
-    @is_too_small(sample)
-      and months.has(sample.month)
-      and every month in months { @has_pairs(month, sample.pairs) }
-  }
-
-  months.filter_map(month => @shortage_in(month)).min_by(sample => sample.pairs)
-}
-
-fn Model.shortage_in(self, month: Month) -> Sample? {
-  claim (result is none) == @has_pairs(month, @min_pairs)
-  claim if result is some(sample) {
-    @is_too_small(sample) and sample.month == month and @has_pairs(month, sample.pairs)
-  }
-
-  var smallest: Sample? = none
-  for year_type in YearType.all {
-    for before in Weather.all {
-      (dry, wet) = @counts.following(year_type, month, before)
-      if @outlook.weight(year_type) > 0 and dry + wet < (smallest?.pairs else @min_pairs) {
-        smallest = Sample { year_type, month, before, pairs: dry + wet }
+    invariant every sample in samples { sample.year_type == year_type }
+    invariant every sample: Sample {
+      if sample.year_type == year_type {
+        @is_needed_from(sample, planted, 0, 0)
+          == (samples.has(sample) or @is_needed_after(sample, planted, age, runs))
       }
     }
+
+    damaging_run = @crop.damaging_run(age)
+    var next = List<Size>(), can_rain = false
+    for at, run in runs {
+      invariant every sample in samples { sample.year_type == year_type }
+      invariant every sample: Sample {
+        if sample.year_type == year_type {
+          @is_needed_from(sample, planted, 0, 0)
+            == (samples.has(sample)
+              or @is_needed_after(sample, planted, age, runs[at..])
+              or @is_needed_after(sample, planted, age + 1, next)
+              or (can_rain and @is_needed_from(sample, planted, age + 1, 0)))
+        }
+      }
+
+      if not @crop.is_at_risk(age, run) { continue }
+      before = day_before(age, run)
+      (dry, wet) = @pairs(year_type, month, before)
+      _ = samples.push_unique(Sample { year_type, month, before, pairs: dry + wet })
+      if dry > 0 and not (damaging_run is some(limit) and run + 1 >= limit) { next.push(run + 1) }
+      if wet > 0 { can_rain = true }
+    }
+
+    if can_rain { next.push(0) }
+    runs = next
   }
 
-  smallest
+  samples
+}
+
+// The weather before planting is unknown.
+fn day_before(age: Int, run: Int) -> Weather? {
+  if age == 0 { none } else if run > 0 { :dry } else { :wet }
+}
+
+fn Model.days(self, year_type: YearType, months: [Month]) -> List<Day> {
+  claim @are_days(result, year_type, months)
+
+  List.filled_by(months.size, age => Day {
+    after_dry: @odds(year_type, months[age], day_before(age, run: 1)),
+    after_wet: @odds(year_type, months[age], day_before(age, run: 0)),
+    damaging_run: @crop.damaging_run(age),
+  })
+}
+
+// A chance is only worked out if it needs no empty sample, so any odds will do for those. The
+// claims on `assess` show that they never change it.
+fn Model.odds(self, year_type: YearType, month: Month, before: Weather?) -> Odds {
+  (dry, wet) = @pairs(year_type, month, before)
+  if dry + wet > 0 { Odds { dry, wet } } else { Odds { dry: 1, wet: 0 } }
+}
+
+// How many of a sample's pairs end in a dry day, and how many in a wet one.
+fn Model.pairs(self, year_type: YearType, month: Month, before: Weather?) -> (Size, Size) {
+  if before is some(weather) { return @counts.following(year_type, month, weather) }
+  (dry_dry, dry_wet) = @counts.following(year_type, month, :dry)
+  (wet_dry, wet_wet) = @counts.following(year_type, month, :wet)
+  (dry_dry + wet_dry, dry_wet + wet_wet)
 }

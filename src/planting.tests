@@ -34,8 +34,10 @@ test "a run carries on into a new month and year, at that month's odds" {
 }
 
 test "a date with too little data keeps its chance, and names its smallest sample" {
-  assessment = Model { ..sample_model(), min_pairs: each(21, 50) }.assess(day("2027-12-30"))
-  expect assessment.chance?.exact_text() == "59/160"
+  var model = Model { ..sample_model(), min_pairs: each(21, 50) }
+  model.crop = Crop { periods: [crop.Period { first_day: 2, last_day: 2, dry_days: 2 }] }
+  assessment = model.assess(day("2027-12-30"))
+  expect assessment.chance?.exact_text() == "41/80"  // 3/4 * (2/3 * 36/40) + 1/4 * 1/4
   expect assessment.shortage == Sample { year_type: :dry, month: 12, before: :wet, pairs: 20 }
 }
 

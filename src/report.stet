@@ -62,7 +62,8 @@ fn percent(chance: Fraction?) -> Text { chance?.percent_text() else "-" }
 fn describe(sample: Sample) -> Text {
   pairs = sample.pairs.with_noun("pair", "pairs")
   month = time.month_names[sample.month - 1]
-  "{pairs} after a {sample.before.name} day in {month} of {sample.year_type.name} years"
+  after = sample.before.map(weather => " after a {weather.name} day") else ""
+  "{pairs}{after} in {month} of {sample.year_type.name} years"
 }
 
 pub fn exact_chances(assessments: [Assessment]) -> Text {

@@ -52,17 +52,27 @@ def nearest_season(day, first_month, month_count):
 
 
 def chance_in(kind, counts, periods, months):
+    """Returns the chance, or None if it's unknown, and the samples that it took to work it out."""
+    used = set()
+
+    def harms(age, run):
+        return any(first <= age <= last and run >= limit for first, last, limit in periods)
+
     @cache
     def from_day(age, run):
-        if age == len(months):
+        if not any(harms(age + n, run + n + 1) for n in range(len(months) - age)):
             return Fraction(0)
         befores = [True, False] if age == 0 else [run > 0]
         dry, wet = (sum(counts[kind, months[age], b, a] for b in befores) for a in [True, False])
-        harms = any(first <= age <= last and run + 1 >= limit for first, last, limit in periods)
-        if_dry = 1 if harms else from_day(age + 1, run + 1)
-        return (dry * if_dry + wet * from_day(age + 1, 0)) / (dry + wet)
+        after = "" if age == 0 else f" after a {WEATHER[run > 0]} day"
+        name = f"{after} in {calendar.month_name[months[age]]} of {kind} years"
+        used.add((dry + wet, TYPES.index(kind), age, name))
+        if_dry = dry and (1 if harms(age, run + 1) else from_day(age + 1, run + 1))
+        if_wet = wet and from_day(age + 1, 0)
+        return Fraction(dry * if_dry + wet * if_wet, dry + wet or 1)
 
-    return from_day(0, 0)
+    chance = from_day(0, 0)
+    return chance if min(used)[0] > 0 else None, used
 
 
 def percent(chance):
@@ -116,25 +126,14 @@ def expected(rain, periods, season, weights, dates, options, seen):
     exact, trusted = ["Exact chances"], []
     for planted in dates:
         months = [(planted + timedelta(n)).month for n in range(max(p[1] for p in periods) + 1)]
-        samples = [
-            (sum(counts[kind, month, before, after] for after in WEATHER), kind, month, before)
-            for month in months
-            for kind in TYPES
-            for before in WEATHER
-            if shares[kind]
-        ]
-        by_type = {
-            kind: chance_in(kind, counts, periods, months)
-            for kind in TYPES
-            if shares[kind] and all(sample[0] for sample in samples if sample[1] == kind)
-        }
-        fewest, kind, month, before = min(samples, key=lambda sample: sample[0])
+        results = {kind: chance_in(kind, counts, periods, months) for kind in TYPES if shares[kind]}
+        by_type = {kind: chance for kind, (chance, _) in results.items()}
+        fewest, _, _, name = min(min(used) for _, used in results.values())
         chance = sum(shares[k] * by_type[k] for k in by_type) if fewest > 0 else None
         is_excluded = fewest < options["min-pairs"]
         row = [str(planted), *(percent(by_type.get(k)) for k in TYPES), percent(chance)]
         if is_excluded:
-            row.append(f"excluded: {fewest} pair{'s' * (fewest != 1)} after a")
-            row.append(f"{WEATHER[before]} day in {calendar.month_name[month]} of {kind} years")
+            row.append(f"excluded: {fewest} pair{'s' * (fewest != 1)}{name}")
         table.append(" ".join(row))
         shown = "-" if chance is None else f"{chance.numerator}/{chance.denominator}"
         exact.append(f"{planted} {shown}" + " excluded" * is_excluded)
@@ -169,7 +168,7 @@ def check(seed, seen):
     # The amounts are halves of the threshold, so that many days are just on it, and years can tie.
     days = [date(1997, 1, 1) + timedelta(n) for n in range(rng.choice([800, 2500, 4000]))]
     gaps = rng.choice([0, 0.05, 0.12])
-    wetness = {month: rng.choice([0.05, 0.3, 0.5, 0.6]) for month in range(1, 13)}
+    wetness = {month: rng.choice([0, 0.05, 0.3, 0.5, 0.6]) for month in range(1, 13)}
     rain = {
         day: Fraction(options["wet-mm"], 2)
         * rng.choice([2, 3] if rng.random() < wetness[day.month] else [0, 1])

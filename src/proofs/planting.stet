@@ -9,10 +9,8 @@ spec fn Model.is_calendar(self, months: [Month], planted: Date) -> Bool {
     and every age, month in months { month == month_at(planted, age) }
 }
 
-spec fn Model.has_odds(self, year_type: YearType, months: [Month]) -> Bool {
-  every month in months {
-    @sample_size(year_type, month, :dry) > 0 and @sample_size(year_type, month, :wet) > 0
-  }
+spec fn Model.is_needed_after(self, sample: Sample, planted: Date, age: Int, runs: [Size]) -> Bool {
+  any run in runs { @is_needed_from(sample, planted, age, run) }
 }
 
 spec fn Model.are_days(self, days: [Day], year_type: YearType, months: [Month]) -> Bool {
@@ -20,14 +18,26 @@ spec fn Model.are_days(self, days: [Day], year_type: YearType, months: [Month]) 
 }
 
 spec fn Model.is_day(self, day: Day, year_type: YearType, month: Month, age: Int) -> Bool {
-  day.after_dry.dry == @pairs_for(year_type, month, age, 1, :dry)
-    and day.after_dry.wet == @pairs_for(year_type, month, age, 1, :wet)
-    and day.after_wet.dry == @pairs_for(year_type, month, age, 0, :dry)
-    and day.after_wet.wet == @pairs_for(year_type, month, age, 0, :wet)
+  @are_odds(day.after_dry, year_type, month, age, 1)
+    and @are_odds(day.after_wet, year_type, month, age, 0)
     and match day.damaging_run {
       some(limit) => @is_harmed(age, limit) and not @is_harmed(age, limit - 1)
       none => every period in @crop.periods { not (period.first_day <= age <= period.last_day) }
     }
+}
+
+// An empty sample may have any odds.
+spec fn Model.are_odds(
+  self,
+  odds: Odds,
+  year_type: YearType,
+  month: Month,
+  age: Int,
+  run: Int,
+) -> Bool {
+  dry = @pairs_for(year_type, month, age, run, :dry)
+  wet = @pairs_for(year_type, month, age, run, :wet)
+  dry + wet == 0 or (odds.dry == dry and odds.wet == wet)
 }
 
 proof fn weights_give_chance(
@@ -40,26 +50,63 @@ proof fn weights_give_chance(
   run: Int,
 ) {
   require model.is_calendar(months, planted), model.are_days(days, year_type, months)
-  require 0 <= age <= days.size
+  require 0 <= age <= days.size, run >= 0, model.has_odds(year_type, planted, age, run)
   claim spell.chance(days[age..], run).equals(model.chance_from(year_type, planted, age, run))
   decreases days.size - age
 
-  if age < days.size {
-    weights_give_chance(model, year_type, planted, months, days, age + 1, run + 1)
-    weights_give_chance(model, year_type, planted, months, days, age + 1, 0)
-    prove model.is_day(days[age], year_type, month_at(planted, age), age)
-    if_dry = if model.is_harmed(age, run + 1) {
-      ratio.of(1, 1)
-    } else {
-      model.chance_from(year_type, planted, age + 1, run + 1)
+  if model.is_safe(age, run) {
+    safety_lasts(model, year_type, months, days, age, run)
+  } else {
+    month = month_at(planted, age)
+    prove model.is_day(days[age], year_type, month, age)
+    dry = model.pairs_for(year_type, month, age, run, :dry)
+    wet = model.pairs_for(year_type, month, age, run, :wet)
+    before: Weather? = if age == 0 { none } else if run > 0 { :dry } else { :wet }
+    prove model.is_needed_from(
+      Sample { year_type, month, before, pairs: dry + wet },
+      planted,
+      age,
+      run,
+    )
+    goes_on = dry > 0 and not model.is_harmed(age, run + 1)
+    if goes_on {
+      weights_give_chance(model, year_type, planted, months, days, age + 1, run + 1)
+    }
+
+    if wet > 0 {
+      weights_give_chance(model, year_type, planted, months, days, age + 1, 0)
     }
 
     spell.chance_by_first_day(
       days[age..],
       run,
-      if_dry,
-      model.chance_from(year_type, planted, age + 1, 0),
+      if goes_on {
+        model.chance_from(year_type, planted, age + 1, run + 1)
+      } else {
+        ratio.of(1, 1)
+      },
+      if wet > 0 { model.chance_from(year_type, planted, age + 1, 0) } else { ratio.of(1, 1) },
     )
+  }
+}
+
+proof fn safety_lasts(
+  model: Model,
+  year_type: YearType,
+  months: [Month],
+  days: [Day],
+  age: Int,
+  run: Int,
+) {
+  require model.are_days(days, year_type, months)
+  require 0 <= age <= days.size, run >= 0, model.is_safe(age, run)
+  claim spell.damaging_weight(days[age..], run, false) == 0, spell.total_weight(days[age..]) > 0
+  decreases days.size - age
+
+  if age < days.size {
+    prove model.is_day(days[age], year_type, months[age], age)
+    safety_lasts(model, year_type, months, days, age + 1, run + 1)
+    safety_lasts(model, year_type, months, days, age + 1, 0)
   }
 }
 
@@ -110,20 +157,4 @@ proof fn blend_is_probability(weights: Outlook, by_type: Map<YearType, Fraction>
       ratio.of(1, 1),
     )
   }
-}
-
-proof fn empty_samples_lose_chance(
-  model: Model,
-  months: [Month],
-  by_type: Map<YearType, Fraction>,
-  shortage: Sample?,
-) {
-  require every each: YearType {
-    by_type.has(each) == (model.outlook.weight(each) > 0 and model.has_odds(each, months))
-  }
-
-  require every month in months { model.has_pairs(month, shortage?.pairs else model.min_pairs) }
-  require if shortage is some(sample) { model.is_too_small(sample) and months.has(sample.month) }
-  claim (every each: YearType { model.outlook.weight(each) == 0 or by_type.has(each) })
-    == (shortage?.pairs != 0)
 }

@@ -98,15 +98,17 @@ pub spec fn chance(days: [Day], run: Int) -> Ratio {
 // The chance is that of a dry first day and damage from there, plus the same for a wet one.
 pub proof fn chance_by_first_day(days: [Day], run: Int, if_dry: Ratio, if_wet: Ratio) {
   require days.size > 0
-  require if days[0].damaging_run is some(limit) and run + 1 >= limit {
+
+  spec odds = if run > 0 { days[0].after_dry } else { days[0].after_wet }
+
+  require if odds.dry == 0 or (days[0].damaging_run is some(limit) and run + 1 >= limit) {
     if_dry == ratio.of(1, 1)
   } else {
     chance(days[1..], run + 1).equals(if_dry)
   }
 
-  require chance(days[1..], 0).equals(if_wet)
+  require if odds.wet == 0 { if_wet.is_known() } else { chance(days[1..], 0).equals(if_wet) }
 
-  spec odds = if run > 0 { days[0].after_dry } else { days[0].after_wet }
   claim chance(days, run).equals(
     ratio.of(odds.dry, odds.dry + odds.wet)
       .times(if_dry)
@@ -116,10 +118,18 @@ pub proof fn chance_by_first_day(days: [Day], run: Int, if_dry: Ratio, if_wet: R
   damage_lasts(days[1..], run + 1)
   other = if run > 0 { days[0].after_wet } else { days[0].after_dry }
   harms = days[0].damaging_run is some(limit) and run + 1 >= limit
+  scale = other.dry + other.wet
+  prove total_weight(days[1..]) > 0
+  prove total_weight(days) == (odds.dry + odds.wet) * scale * total_weight(days[1..])
+  prove dry_weight(days[0], run) == odds.dry * scale
+  prove wet_weight(days[0], run) == odds.wet * scale
+  prove damaging_weight(days, run, false)
+    == odds.dry * scale * damaging_weight(days[1..], run + 1, harms)
+      + odds.wet * scale * damaging_weight(days[1..], 0, false)
   one_denominator(
     odds.dry,
     odds.wet,
-    other.dry + other.wet,
+    scale,
     damaging_weight(days[1..], run + 1, harms),
     damaging_weight(days[1..], 0, false),
     total_weight(days[1..]),
@@ -138,8 +148,9 @@ proof fn one_denominator(
   if_dry: Ratio,
   if_wet: Ratio,
 ) {
-  require dry + wet > 0, scale > 0
-  require ratio.of(after_dry, total).equals(if_dry), ratio.of(after_wet, total).equals(if_wet)
+  require dry + wet > 0, scale > 0, total > 0, if_dry.is_known(), if_wet.is_known()
+  require dry == 0 or ratio.of(after_dry, total).equals(if_dry)
+  require wet == 0 or ratio.of(after_wet, total).equals(if_wet)
   claim ratio.of(dry * scale * after_dry + wet * scale * after_wet, (dry + wet) * scale * total)
     .equals(ratio.of(dry, dry + wet).times(if_dry).plus(ratio.of(wet, dry + wet).times(if_wet)))
 }
