@@ -290,7 +290,6 @@ fn Model.needed_samples(
     damaging_run = @crop.damaging_run(age)
     var next = List<Size>(), can_rain = false
     for at, run in runs {
-      invariant every sample in samples { sample.year_type == year_type }
       invariant every sample: Sample {
         if sample.year_type == year_type {
           @is_needed_from(sample, planted, 0, 0)

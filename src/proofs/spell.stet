@@ -120,12 +120,8 @@ pub proof fn chance_by_first_day(days: [Day], run: Int, if_dry: Ratio, if_wet: R
   harms = days[0].damaging_run is some(limit) and run + 1 >= limit
   scale = other.dry + other.wet
   prove total_weight(days[1..]) > 0
-  prove total_weight(days) == (odds.dry + odds.wet) * scale * total_weight(days[1..])
   prove dry_weight(days[0], run) == odds.dry * scale
   prove wet_weight(days[0], run) == odds.wet * scale
-  prove damaging_weight(days, run, false)
-    == odds.dry * scale * damaging_weight(days[1..], run + 1, harms)
-      + odds.wet * scale * damaging_weight(days[1..], 0, false)
   one_denominator(
     odds.dry,
     odds.wet,
