@@ -1,6 +1,14 @@
 # Notes
 
 ## Open questions about the spec
+- **Should an implausible amount be refused?** The spec gives no limit, so a gauge's 999 is rain unless
+  `--missing` names it. That makes dates look safer: with 999 in the example's 2% of gaps, its 21.68%
+  becomes 16.76%. The alternative is a highest daily amount, which the team would have to choose.
+- **Can the safest window be too risky to name?** Taken as no: it's named with its chance, even if
+  that's 100% or excluded dates look safer. On a short record, only poor dates may have enough data.
+  The alternative is a highest acceptable chance.
+- **Do the outlook's weights apply to dates outside its months?** Taken as yes, with no warning. The
+  alternative is to refuse such dates.
 - **Who says which past years were dry, normal or wet?** The team supplies no such list, so the
   command ranks the years by their rain in the outlook's months, and cuts them into thirds.
 - **Does a spell have to lie wholly inside a sensitive period?** Taken as no, which gives the higher
@@ -43,5 +51,6 @@
   that would round to those are shown as <0.01% and >99.99%.
 - A repeated date, a negative amount that isn't a `--missing` code, a number with more than six
   decimals, and a period whose spell can't fit after planting are all refused.
+- A row of nothing but separators is refused, and so are two columns with one name, even unused ones.
 - A date with slashes is read with the day first.
-- Only `--missing` may be given more than once.
+- Only `--missing` may be given more than once. Each names one code, so `999,9` is one number.
