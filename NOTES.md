@@ -7,21 +7,6 @@
 - **Can the safest window be too risky to name?** Taken as no: it's named with its chance, even if
   that's 100% or excluded dates look safer. On a short record, only poor dates may have enough data.
   The alternative is a highest acceptable chance.
-- **Do the outlook's weights apply to dates outside its months?** Taken as yes, with no warning. The
-  alternative is to refuse such dates.
-- **Who says which past years were dry, normal or wet?** The team supplies no such list, so the
-  command ranks the years by their rain in the outlook's months, and cuts them into thirds.
-- **Does a spell have to lie wholly inside a sensitive period?** Taken as no, which gives the higher
-  chance: a run damages the crop if it's long enough on any day of the period, even if it began
-  earlier. Dry days before planting aren't counted.
-- **What's the weather on the planting day?** Taken as unknown: it's as likely to be dry as any
-  counted day of that month and year type. Sowing only after rain isn't modeled.
-- **How little data is too little?** Taken as fewer than 20 counted pairs of days behind any odds that
-  the date's chance needs, however few years they come from. `--min-pairs` changes that.
-- **What makes a window the safest?** Taken as the ten days in a row whose worst date has the lowest
-  chance. `--window` changes the length.
-- **How is an exact chance printed?** Its fraction has hundreds of digits, so the table rounds it to a
-  percentage, and `--exact` adds the fraction. Nothing is decided from a rounded number.
 
 ## Rules that must always hold
 1. A missing reading is never taken for a dry day, and the days on either side of it are never
@@ -34,6 +19,11 @@
 6. A year is never put in a drier class than a year that had less rain.
 
 ## Other rules
+- A spell may begin before its sensitive period, though not before planting.
+- The planting day's weather is unknown: it's as likely to be dry as any counted day of that month
+  and year type.
+- The pairs that a date needs may come from any number of years, however few.
+- Chances are rounded only for printing. Nothing is decided from a rounded number.
 - A month's rain, for ranking years, is the mean of its readings times its length.
 - Years with equal totals all get the type at the middle of the ranks that they share.
 - A year that's left out for gaps adds no pairs to any type.
@@ -51,6 +41,8 @@
   that would round to those are shown as <0.01% and >99.99%.
 - A repeated date, a negative amount that isn't a `--missing` code, a number with more than six
   decimals, and a period whose spell can't fit after planting are all refused.
-- A row of nothing but separators is refused, and so are two columns with one name, even unused ones.
+- Below the header, a row whose cells are all empty or spaces is skipped, however many cells it has.
+  It still counts in a message's line number. Any other row needs as many cells as the header.
+- Two columns with one name are refused, even unused ones.
 - A date with slashes is read with the day first.
 - Only `--missing` may be given more than once. Each names one code, so `999,9` is one number.
