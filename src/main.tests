@@ -226,6 +226,14 @@ test "a file's mistake is reported with its name" with scenarios {
   })
 }
 
+test "a 999 that --missing doesn't name is refused" with scenarios {
+  with_tool(() => {
+    write_file("rain.csv", three_aprils().replace("2001-04-02,0", "2001-04-02,999"))
+    expect refusal("{late_april} {each("", "--missing 888")}")
+      == "dryspell: rain.csv: line 3: rain_mm has to be at most 700 (--max-mm), or a --missing code"
+  })
+}
+
 test "a stage's name may be in Latin-1" with scenarios {
   with_tool(() => {
     before = run_command(late_april)
