@@ -234,6 +234,42 @@ test "a 999 that --missing doesn't name is refused" with scenarios {
   })
 }
 
+type Amount = sheet.Number where 0 < it <= 1_000_000
+
+// 2004 has no other reading, so it's left out for gaps.
+test "an amount is a gap if --missing names it, and else rain up to --max-mm and refused above" (
+  max_mm: Amount,
+  drawn: Amount,
+  is_named: Bool,
+  is_left_out: Bool,
+) with scenarios {
+  has_option = each(false, true)
+  limit: sheet.Number = if has_option { max_mm } else { 700 }
+  amount: sheet.Number = each(limit, limit + 0.000001, drawn)
+  var command = "{late_april} --counts"
+  if has_option { command += " --max-mm {limit}" }
+  if is_named { command += " --missing {amount}" }
+  var rain = "date,rain_mm\n"
+  for day in 1..=29 { rain.add("{day}/4/2001,0\n") }
+  rain.add("30/4/{if is_left_out { 2004 } else { 2001 }},")
+  with_tool(() => {
+    write_file("rain.csv", rain)
+    with_blank = run_command(command)
+    write_file("rain.csv", "{rain}{amount}")
+    if is_named {
+      expect with_blank.exit_code == 1 and run_command(command) == with_blank
+    } else if amount > limit {
+      message = refusal(command)
+      expect message.starts_with("dryspell: rain.csv: line 31: ")
+      expect message.contains("--missing") and message.contains("--max-mm")
+    } else {
+      expect run_command("{command} --wet-mm {amount}").stdout.contains(
+        if is_left_out { "for gaps: 2004\n" } else { "normal  April           28        1 " }
+      )
+    }
+  })
+}
+
 test "a stage's name may be in Latin-1" with scenarios {
   with_tool(() => {
     before = run_command(late_april)
