@@ -1,9 +1,6 @@
 # Notes
 
 ## Open questions about the spec
-- **Should an implausible amount be refused?** The spec gives no limit, so a gauge's 999 is rain unless
-  `--missing` names it. That makes dates look safer: with 999 in the example's 2% of gaps, its 21.68%
-  becomes 16.76%. The alternative is a highest daily amount, which the team would have to choose.
 - **Can the safest window be too risky to name?** Taken as no: it's named with its chance, even if
   that's 100% or excluded dates look safer. On a short record, only poor dates may have enough data.
   The alternative is a highest acceptable chance.
@@ -17,6 +14,7 @@
 4. A date that depends on too little data is never recommended, and no other date is excluded.
 5. No window that could be recommended is safer than the one that is.
 6. A year is never put in a drier class than a year that had less rain.
+7. No amount above `--max-mm` is ever counted as rain, or taken as a gap unless `--missing` names it.
 
 ## Other rules
 - A spell may begin before its sensitive period, though not before planting.
@@ -41,6 +39,10 @@
   that would round to those are shown as <0.01% and >99.99%.
 - A repeated date, a negative amount that isn't a `--missing` code, a number with more than six
   decimals, and a period whose spell can't fit after planting are all refused.
+- An amount above `--max-mm` is refused even in a year that would be left out for gaps. The message
+  names the file and the line, and mentions `--max-mm` and `--missing`.
+- A `--missing` code matches by value, so 999 finds 999.0. One beyond about 9 million million, or with
+  more than six decimals, has to be written just as it is in the file.
 - Below the header, a row whose cells are all empty or spaces is skipped, however many cells it has.
   It still counts in a message's line number. Any other row needs as many cells as the header.
 - Two columns with one name are refused, even unused ones.

@@ -10,7 +10,11 @@ pub type Readings = Map<Date, Millimeters>
 const missing_words: List<Text> = ["", "na", "nan", "null"]
 
 // `missing_codes` are this gauge's own marks for a missing reading, such as -9999.
-pub fn parse(text: Str, missing_codes: [Text]) -> Readings {
+pub fn parse(text: Str, missing_codes: [Text], max_mm: Millimeters) -> Readings {
+  claim if succeeds {
+    every _, rain in result { rain <= max_mm }
+  }
+
   var readings = Readings(), lines = Map<Date, Int>()
   sheet.each_row(text, ["date", "rain_mm"], (line, cells) => {
     date = parse_date(cells[0])
@@ -20,15 +24,37 @@ pub fn parse(text: Str, missing_codes: [Text]) -> Readings {
     }
 
     lines[date] = line
-    if is_missing(cells[1], missing_codes) { return }
-    readings[date] = parse_amount(cells[1]) else fail mistake_on(
-      line,
-      "rain_mm has to be 0 or more, with at most 6 decimals, or blank, or a --missing code",
-    )
+    if parse_reading(line, cells[1], missing_codes, max_mm) is some(rain) { readings[date] = rain }
   })
 
   if readings.is_empty() { fail Mistake { message: "there are no readings" } }
   readings
+}
+
+// It's none if the reading is missing.
+fn parse_reading(line: Int, cell: Str, codes: [Text], max_mm: Millimeters) -> Millimeters? {
+  claim (succeeds and result is none) == is_missing(cell, codes)
+  claim if not is_missing(cell, codes) and sheet.number(cell) is some(amount) {
+    if 0 <= amount <= max_mm { succeeds and result is some(rain) and rain == amount } else { fails }
+  }
+
+  if is_missing(cell, codes) { return none }
+  if is_above(cell, max_mm) {
+    limit = max_mm.text().without_trailing_zeros()
+    fail mistake_on(line, "rain_mm has to be at most {limit} (--max-mm), or a --missing code")
+  }
+
+  parse_amount(cell) else fail mistake_on(
+    line,
+    "rain_mm has to be 0 or more, with at most 6 decimals, or blank, or a --missing code",
+  )
+}
+
+fn is_above(cell: Str, limit: Millimeters) -> Bool {
+  if sheet.number(cell) is some(amount) { return amount > limit }
+
+  // A number that doesn't fit, such as 1e30, is refused either way. This only picks its message.
+  cell.replace(",", ".").to_float() is some(rough) and rough > F64(limit)
 }
 
 pub fn parse_amount(text: Str) -> Millimeters? { Millimeters.of(try sheet.number(text)) }

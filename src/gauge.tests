@@ -1,7 +1,7 @@
 import ./helpers { day }
 
-fn listed(text: Str, codes: [Text] = []) -> Text {
-  readings = parse(text, codes) catch mistake { return mistake.message }
+fn listed(text: Str, codes: [Text] = [], max_mm: Millimeters = 10_000) -> Text {
+  readings = parse(text, codes, max_mm) catch mistake { return mistake.message }
   readings.map((date, rain) => "{date}={rain.text().without_trailing_zeros()}").join(" ")
 }
 
@@ -24,6 +24,14 @@ test "a missing reading isn't kept as an amount" {
 test "an amount that can't be rain is refused" {
   amount = each("-9999", "-0.1", "trace", "0.0000001", "1e30", "1.234.5")
   expect listed("date,rain_mm\n2020-01-01,{amount}\n").starts_with("line 2: rain_mm has to be")
+}
+
+test "an amount above the limit is refused however it's written, unless it's a code" {
+  amount = each("150.500001", "150,6", "1e3", "999,0000001", "99999999999999", "9.96921e36")
+  text = "date;rain_mm\n2020-01-01;150,5\n2020-01-02;{amount}\n"
+  expect listed(text, max_mm: 150.5)
+    == "line 3: rain_mm has to be at most 150.5 (--max-mm), or a --missing code"
+  expect listed(text, [amount], max_mm: 150.5) == "2020-01-01=150.5"
 }
 
 test "a date that doesn't exist, or has no century, is refused" {
@@ -75,7 +83,7 @@ test "a record reads back as just the readings that were written" (
   }
 
   if is_reversed { lines.reverse() }
-  readings = parse("date{separator}rain_mm\n{lines.join("\n")}", ["999"])
+  readings = parse("date{separator}rain_mm\n{lines.join("\n")}", ["999"], max_mm: 2000)
   expect Map.of(readings.entry_list(), entry => (entry.key, entry.value.units)) == expected
 }
 

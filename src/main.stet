@@ -16,7 +16,7 @@ import ./years { Percent }
 const default_window_days = 10
 
 type WindowDays = Int where it >= 1
-type WetThreshold = sheet.Number where it > 0
+type Threshold = sheet.Number where it > 0
 
 // Prints each planting date's chance of a damaging dry spell, and the safest window to plant in.
 data Options {
@@ -27,7 +27,8 @@ data Options {
   from: Date,                  // the first planting date, such as 2027-10-01
   to: Date,                    // the last planting date
   window: WindowDays?,         // days in the window (default: 10, or every date if there are fewer)
-  wet_mm: WetThreshold = 1,    // a day with at least this much rain is wet
+  wet_mm: Threshold = 1,       // a day with at least this much rain is wet
+  max_mm: Threshold = 700,     // the most rain that one day may have
   min_pairs: MinPairs = 20,    // pairs of days needed for each month, year type and weather
   min_coverage: Percent = 80,  // percent of each season month that a year needs readings for
   missing: List<Text>,         // a code for a missing reading, such as -9999
@@ -41,6 +42,7 @@ Options is cli.Cli {
   from as "--from DATE",
   to as "--to DATE",
   wet_mm as "--wet-mm MM",
+  max_mm as "--max-mm MM",
   missing as "--missing CODE"
 }
 
@@ -67,7 +69,7 @@ fn run(options: Options) -> Outcome {
     fail Mistake { message: "--window is longer than --from to --to" }
   }
 
-  readings = load(options.rain, text => gauge.parse(text, options.missing))
+  readings = load(options.rain, text => gauge.parse(text, options.missing, options.max_mm))
   planted = load(options.crop, text => crop.parse(text))
   if options.to.plus_days(planted.last_sensitive_day()) is none {
     fail Mistake { message: "the crop's last sensitive day is after the year 9999" }

@@ -102,10 +102,12 @@ test "a reading that --missing names is left out, just as a blank one is" with s
   })
 }
 
-test "999 is rain unless --missing names it" with scenarios {
+test "an unnamed code that isn't above --max-mm is rain" with scenarios {
   with_tool(() => {
-    write_file("rain.csv", three_aprils().replace("2001-04-02,0", "2001-04-02,999"))
-    expect run_command("{late_april} --missing 888").stdout.contains("classed as wet: 2001\n")
+    (code, option) = each(("99.9", ""), ("999", "--max-mm 999"))
+    write_file("rain.csv", three_aprils().replace("2001-04-02,0", "2001-04-02,{code}"))
+    ran = run_command("{late_april} --missing 888 {option}")
+    expect ran.stdout.contains("classed as wet: 2001\n")
   })
 }
 
@@ -193,7 +195,7 @@ test "a wrong option is refused" with scenarios {
     expect refusal("{late_april} --window 4") == "dryspell: --window is longer than --from to --to"
     expect refusal("{inputs} --from 9999-12-31 --to 9999-12-31")
       == "dryspell: the crop's last sensitive day is after the year 9999"
-    for option in ["--window", "--wet-mm", "--min-pairs", "--min-coverage"] {
+    for option in ["--window", "--wet-mm", "--max-mm", "--min-pairs", "--min-coverage"] {
       expect refusal("{late_april} {option} 0").starts_with("dryspell: {option} ")
     }
   })

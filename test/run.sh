@@ -8,6 +8,17 @@ sh "$examples/make-rain.sh" > rain.csv
   --from 2027-09-15 --to 2028-01-31 > out
 test "$(tail -n 1 out)" = "Safest 10-day window: 2027-10-01 to 2027-10-10 (highest chance 21.68%)"
 
+# With 999 in its blank cells, the record is refused until --missing names that code.
+sed 's/,$/,999/' rain.csv > coded.csv
+code=0
+"$PROGRAM" --rain coded.csv --crop "$examples/maize.csv" --season 11-1 --outlook 45/35/20 \
+  --from 2027-09-15 --to 2028-01-31 > refused 2> err || code=$?
+test "$code" = 2
+test ! -s refused
+grep -q '^dryspell: coded.csv: line [0-9]*: .*--max-mm.*--missing' err
+"$PROGRAM" --rain coded.csv --crop "$examples/maize.csv" --season 11-1 --outlook 45/35/20 \
+  --from 2027-09-15 --to 2028-01-31 --missing 999 | cmp - out
+
 # A report that couldn't be written isn't taken for a recommendation.
 if [ -c /dev/full ]; then
   code=0
