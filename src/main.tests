@@ -58,6 +58,29 @@ test "with too little data it prints the chances, recommends nothing and exits w
   })
 }
 
+test "in a month that has never had rain, it recommends nothing and exits with 1" with scenarios {
+  with_tool(() => {
+    write_file("rain.csv", three_aprils().replace(",8\n", ",0\n"))
+    expect run_command("{late_april.replace("50/30/20", "0/1/0")} --window 2") == CommandResult {
+      exit_code: 1,
+      stdout: """
+        Years classed as dry: none
+        Years classed as normal: 2001 2002 2003
+        Years classed as wet: none
+
+        Chance of a damaging dry spell (outlook: 0.00% dry, 100.00% normal, 0.00% wet)
+        planting    if dry  if normal  if wet   chance
+        2027-04-28       -    100.00%       -  100.00%
+        2027-04-29       -    100.00%       -  100.00%
+        2027-04-30       -          -       -        -  excluded: 0 pairs after a dry day in May of normal years
+
+        No recommendation: every 2-day window with enough data has a date of certain damage.
+
+        """,
+    }
+  })
+}
+
 test "--exact prints the fractions, and --counts the pairs behind them" with scenarios {
   with_tool(() => {
     lines = run_command("{late_april} --min-pairs 5 --exact --counts").stdout
