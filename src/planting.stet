@@ -55,6 +55,13 @@ pub fn Model.advise(self, dates: [Date], window_days: Int) -> Advice {
     }
   }
 
+  // Nobody is told to plant on a date of certain damage.
+  claim if result.safest is some(chosen) {
+    every at in chosen.start..chosen.start + window_days {
+      not is_certain(result.assessments[at].chance)
+    }
+  }
+
   // If any window has enough data, there's a recommendation, and that window is no safer.
   claim every start in 0..=dates.size - window_days {
     if every at in start..start + window_days { @has_enough_data(dates[at]) } {
@@ -95,6 +102,10 @@ spec fn Model.has_right_chances(self, assessment: Assessment) -> Bool {
 spec fn is_probability(chance: Fraction?) -> Bool {
   known = chance else return true
   known.value().is_between(ratio.of(0, 1), ratio.of(1, 1))
+}
+
+spec fn is_certain(chance: Fraction?) -> Bool {
+  chance is some(known) and known.value().equals(ratio.of(1, 1))
 }
 
 // What a planting date's chance means.
