@@ -1,9 +1,7 @@
 # Notes
 
 ## Open questions about the spec
-- **Can the safest window be too risky to name?** Taken as no: it's named with its chance, even if
-  that's 100% or excluded dates look safer. On a short record, only poor dates may have enough data.
-  The alternative is a highest acceptable chance.
+None.
 
 ## Rules that must always hold
 1. A missing reading is never taken for a dry day, and the days on either side of it are never
@@ -12,7 +10,8 @@
    weighted by the outlook. A season with several spells counts once.
 3. A dry run carries on across the end of a month or a year.
 4. A date that depends on too little data is never recommended, and no other date is excluded.
-5. No window that could be recommended is safer than the one that is.
+5. No date of certain damage is ever recommended. Whenever some window has enough data and no such
+   date, the safest of those is.
 6. A year is never put in a drier class than a year that had less rain.
 7. No amount above `--max-mm` is ever counted as rain, or taken as a gap unless `--missing` names it.
 
@@ -32,6 +31,8 @@
   that it needs has no pairs at all. Then it's shown as `-`, as is a year type with no weight.
 - Weather that never came in a large enough sample has no chance, so a month that has never had rain
   is taken to be dry for certain.
+- With no recommendation, the last line blames too little data only if no window has enough.
+  Otherwise it blames certain damage.
 - Of equally safe windows, the earliest is recommended.
 - With fewer than ten dates and no `--window`, the window is all of them. A `--window` that's longer
   than the dates is refused.

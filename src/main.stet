@@ -85,8 +85,8 @@ fn run(options: Options) -> Outcome {
   if options.counts { sections.push(report.pair_counts(model.counts)) }
   sections.push(report.chances(advice.assessments, options.outlook))
   if options.exact { sections.push(report.exact_chances(advice.assessments)) }
-  sections.push(report.recommendation(advice.assessments, advice.safest, window_days))
-  Outcome { text: sections.join("\n"), has_recommendation: advice.safest is not none }
+  sections.push(report.recommendation(advice.assessments, advice.recommendation, window_days))
+  Outcome { text: sections.join("\n"), has_recommendation: advice.recommendation is :plant(_) }
 }
 
 fn load<T: Owned>(file: cli.File, parse: fn(Str) -> T fails Mistake) -> T {

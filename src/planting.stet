@@ -8,7 +8,7 @@ import ./outlook { Outlook }
 import ./ratio { Ratio }
 import ./spell { Day, Odds }
 import ./transitions { Counts, Pair, Weather }
-import ./window { Window }
+import ./window { Recommendation, is_certain }
 import ./years { YearType }
 
 pub type MinPairs = Int where it >= 1
@@ -26,7 +26,7 @@ pub data Assessment {
   shortage: Sample?,  // The smallest sample that the date depends on, if that's too small.
 }
 
-pub data Advice { assessments: List<Assessment>, safest: Window? }
+pub data Advice { assessments: List<Assessment>, recommendation: Recommendation }
 
 pub fn Model.advise(self, dates: [Date], window_days: Int) -> Advice {
   require window_days >= 1
@@ -46,7 +46,7 @@ pub fn Model.advise(self, dates: [Date], window_days: Int) -> Advice {
   claim every assessment in result.assessments { @has_known_types(assessment) }
 
   // No recommended date has too little data, or a chance above the one that's given for the window.
-  claim if result.safest is some(chosen) {
+  claim if result.recommendation is :plant(chosen) {
     every at in chosen.start..chosen.start + window_days {
       at < dates.size
         and @has_enough_data(dates[at])
@@ -56,23 +56,35 @@ pub fn Model.advise(self, dates: [Date], window_days: Int) -> Advice {
   }
 
   // Nobody is told to plant on a date of certain damage.
-  claim if result.safest is some(chosen) {
+  claim if result.recommendation is :plant(chosen) {
     every at in chosen.start..chosen.start + window_days {
       not is_certain(result.assessments[at].chance)
     }
   }
 
-  // If any window has enough data, there's a recommendation, and that window is no safer.
+  // Certain damage is blamed only if some window has enough data.
+  claim if result.recommendation is :certain_damage {
+    any start in 0..=dates.size - window_days { @is_trusted_window(dates, start, window_days) }
+  }
+
+  // A window with enough data is no safer than the recommended one. If none is recommended, that
+  // window has a date of certain damage, and that's the reason that's given.
   claim every start in 0..=dates.size - window_days {
     if every at in start..start + window_days { @has_enough_data(dates[at]) } {
-      result.safest is some(chosen) and any at in start..start + window_days {
-        result.assessments[at].chance is some(chance) and not is_less(chance, chosen.worst)
+      match result.recommendation {
+        :plant(chosen) => any at in start..start + window_days {
+          result.assessments[at].chance is some(chance) and not is_less(chance, chosen.worst)
+        }
+        :certain_damage => any at in start..start + window_days {
+          is_certain(result.assessments[at].chance)
+        }
+        :too_little_data => false
       }
     }
   }
 
   // Of equally safe windows, it's the earliest.
-  claim if result.safest is some(chosen) {
+  claim if result.recommendation is :plant(chosen) {
     every start in 0..chosen.start {
       any at in start..start + window_days {
         not @has_enough_data(dates[at])
@@ -85,7 +97,11 @@ pub fn Model.advise(self, dates: [Date], window_days: Int) -> Advice {
   trusted = assessments.map(assessment => assessment.trusted_chance())
   prove every at, chance in trusted { (chance is not none) == @has_enough_data(dates[at]) }
   prove every at, chance in trusted { chance is none or chance == assessments[at].chance }
-  Advice { assessments, safest: window.safest(trusted, window_days) }
+  prove if window.safest(trusted, window_days) is some(best) {
+    @is_trusted_window(dates, best.start, window_days)
+  }
+
+  Advice { assessments, recommendation: window.recommend(trusted, window_days) }
 }
 
 // Whichever chances an assessment gives are exact, whether or not its date is excluded.
@@ -102,10 +118,6 @@ spec fn Model.has_right_chances(self, assessment: Assessment) -> Bool {
 spec fn is_probability(chance: Fraction?) -> Bool {
   known = chance else return true
   known.value().is_between(ratio.of(0, 1), ratio.of(1, 1))
-}
-
-spec fn is_certain(chance: Fraction?) -> Bool {
-  chance is some(known) and known.value().equals(ratio.of(1, 1))
 }
 
 // What a planting date's chance means.
@@ -175,6 +187,11 @@ spec fn Model.has_enough_data(self, planted: Date) -> Bool {
   every sample: Sample {
     if @depends_on(planted, sample) { sample.pairs >= @min_pairs }
   }
+}
+
+spec fn Model.is_trusted_window(self, dates: [Date], start: Int, length: Int) -> Bool {
+  0 <= start <= dates.size - length
+    and every at in start..start + length { @has_enough_data(dates[at]) }
 }
 
 spec fn Model.depends_on(self, planted: Date, sample: Sample) -> Bool {

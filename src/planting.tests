@@ -68,7 +68,7 @@ test "a date doesn't depend on what follows rain once it's too late for a new sp
   model.set_both(2, [20, 20, after_wet, after_wet])
   advice = model.advise([day("2028-01-29"), day("2028-01-30")], 1)
   expect advice.assessments[1].shortage is none
-  expect advice.safest?.start == 1
+  expect advice.recommendation is :plant(chosen) and chosen.start == 1
 
   // 3/4 * (46/80 * 36/40 * 20/40) + 1/4 * 1/8
   expect advice.assessments[1].chance?.exact_text() == "721/3200"
@@ -88,6 +88,31 @@ test "planting on a month's last day rests on all of that month's pairs together
   expect model.assess(day("2027-11-30")).shortage is none
   expect Model { ..model, min_pairs: 21 }.assess(day("2027-11-30")).shortage?.pairs == 20
   expect model.assess(day("2027-11-29")).shortage?.pairs == 10
+}
+
+// It never rains in July, so damage is certain up to the 29th. June has no data.
+fn advised(from: Str, to: Str, window_days: Int) -> Recommendation {
+  var model = sample_model()
+  model.set_both(7, [300, 0, 0, 0])
+  model.set_both(8, [20, 20, 20, 20])
+  model.advise(day(from).through(day(to)), window_days).recommendation
+}
+
+test "one date of certain damage rules out its windows, and no others" {
+  expect advised("2028-07-29", "2028-07-31", 3) is :certain_damage
+  expect advised("2028-07-29", "2028-07-31", 2) is :plant(chosen) and chosen.start == 1
+}
+
+test "too little data is the reason only if no window has enough" {
+  expect advised("2028-06-30", "2028-07-02", 3) is :too_little_data
+  expect advised("2028-06-30", "2028-07-02", 2) is :certain_damage
+}
+
+test "damage that's certain in only one year type doesn't rule a date out" {
+  var model = Model { ..sample_model(), outlook: Outlook { dry: 1, normal: 0, wet: 0.000001 } }
+  model.set(:dry, 1, [300, 0, 0, 0])
+  advice = model.advise([day("2028-01-01")], 1)
+  expect advice.recommendation is :plant(chosen) and chosen.worst.percent_text() == ">99.99%"
 }
 
 type Few = Int where 0 <= it <= 5

@@ -6,7 +6,7 @@ import ./outlook { Outlook }
 import ./planting { Assessment, Sample }
 import ./season { Season }
 import ./transitions { Counts }
-import ./window { Window }
+import ./window { Recommendation }
 import ./years { YearType, YearTypes }
 
 pub fn year_list(season: Season, year_types: YearTypes, left_out: [Int]) -> Text {
@@ -76,10 +76,16 @@ pub fn exact_chances(assessments: [Assessment]) -> Text {
   text
 }
 
-pub fn recommendation(assessments: [Assessment], safest: Window?, length: Int) -> Text {
-  window = safest
-    else return "No recommendation: every {length}-day window has a date with too little data.\n"
-  first = assessments[window.start].date
-  last = assessments[window.start + length - 1].date
-  "Safest {length}-day window: {first} to {last} (highest chance {window.worst.percent_text()})\n"
+pub fn recommendation(assessments: [Assessment], recommended: Recommendation, length: Int) -> Text {
+  match recommended {
+    :plant(window) => {
+      first = assessments[window.start].date
+      last = assessments[window.start + length - 1].date
+      highest = window.worst.percent_text()
+      "Safest {length}-day window: {first} to {last} (highest chance {highest})\n"
+    }
+    :too_little_data =>
+      "No recommendation: every {length}-day window has a date with too little data.\n"
+    :certain_damage => "No recommendation: every {length}-day window with enough data has a date of certain damage.\n"
+  }
 }

@@ -4,6 +4,29 @@ import ./fraction { Fraction, is_less }
 // `start` is a position among the dates, and `worst` is the highest chance in the window.
 pub data Window { start: Size, worst: Fraction }
 
+pub type Recommendation = plant(Window) | too_little_data | certain_damage
+
+// If the safest window has a date of certain damage, so does every other that has enough data.
+pub fn recommend(chances: [Fraction?], length: Int) -> Recommendation {
+  require length >= 1
+  claim (result is :too_little_data) == (safest(chances, length) is none)
+  claim if result is :plant(window) { safest(chances, length) == window }
+  claim if result is :certain_damage {
+    every start in 0..chances.size - length + 1 {
+      not is_allowed(chances, start, length)
+        or any at in start..start + length { is_certain(chances[at]) }
+    }
+  }
+
+  best = safest(chances, length) else return :too_little_data
+  if best.worst.is_below(Fraction.of(1, 1)) { :plant(best) } else { :certain_damage }
+}
+
+// No chance is above 1, so this means exactly 1.
+pub spec fn is_certain(chance: Fraction?) -> Bool {
+  chance is some(known) and known.numerator.value() >= known.denominator.value()
+}
+
 // Of the windows of `length` dates in a row, returns the one whose worst chance is lowest, and the
 // earliest of those. A date that's excluded has none for its chance.
 pub fn safest(chances: [Fraction?], length: Int) -> Window? {

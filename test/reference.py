@@ -144,14 +144,19 @@ def expected(rain, periods, season, weights, dates, options, seen):
     windows = [(trusted[at : at + length], at) for at in range(len(dates) - length + 1)]
     allowed = [(max(chances), at) for chances, at in windows if None not in chances]
     advice = f"No recommendation: every {length}-day window has a date with too little data."
-    if allowed:
-        worst, at = min(allowed)
+    hopeful = [(worst, at) for worst, at in allowed if 1 not in trusted[at : at + length]]
+    if hopeful:
+        worst, at = min(hopeful)
         advice = f"Safest {length}-day window: {dates[at]} to {dates[at + length - 1]}"
         advice += f" (highest chance {percent(worst)})"
         seen.add("all windows" if len(allowed) == len(windows) else "some windows")
+    elif allowed:
+        advice = f"No recommendation: every {length}-day window with enough data"
+        advice += " has a date of certain damage."
+        seen.add("certain")
 
     years = year_lines(types, {nearest_season(day, *season) for day in rain}, *season)
-    return 0 if allowed else 1, [years, count_lines(counts), table, exact, [advice]]
+    return 0 if hopeful else 1, [years, count_lines(counts), table, exact, [advice]]
 
 
 def check(seed, seen):
@@ -212,4 +217,4 @@ def check(seed, seen):
 seen = set()
 for seed in range(60):
     check(seed, seen)
-assert seen == {"unknown", "thin", "trusted", "all windows", "some windows"}, seen
+assert seen == {"unknown", "thin", "trusted", "all windows", "some windows", "certain"}, seen
