@@ -45,7 +45,7 @@ None.
 - A `--missing` code matches by value, so 999 finds 999.0. One beyond about 9 million million, or with
   more than six decimals, has to be written just as it is in the file.
 - Below the header, a row whose cells are all empty or spaces is skipped, however many cells it has.
-  It still counts in a message's line number. Any other row needs as many cells as the header.
+  A tab counts as a space, as it does around a value. Messages give the file's true line numbers.
 - Two columns with one name are refused, even unused ones.
 - A date with slashes is read with the day first.
 - Only `--missing` may be given more than once. Each names one code, so `999,9` is one number.

@@ -5,21 +5,43 @@ import csv
 pub data Mistake { message: Text }
 
 // Calls `handle` with each row's line number and its cells in the named columns, in that order.
+// A row whose cells are all blank is skipped, however many it has.
 pub fn each_row(text: Str, columns: [Str], handle: fn(Int, [Text]) fails Mistake) {
   {
-    var reader = csv.named_reader(text, csv.guess_separator(text))
-    reader.rename_columns(name => name.trim().lower_ascii())
+    separator = guess_separator(text)
+    var header = csv.named_reader(text, separator)
+    header.rename_columns(name => name.trim().lower_ascii())
     positions = columns.map(column => {
-      reader.names.find_where(name => name == column)
+      header.names.find_where(name => name == column)
         else fail Mistake { message: "the first row has no column named {column}" }
     })
 
+    // A named reader would refuse a blank row of another length before it could be skipped.
+    var reader = csv.reader(text, separator)
+    _ = reader.next()  // This is the header again.
     while reader.next() {
+      if reader.row.all(cell => cell.is_blank()) { continue }
+      if reader.row.size != header.names.size {
+        fail csv.ParseError { line: reader.line, kind: :wrong_cell_count }
+      }
+
       handle(reader.line, positions.map(at => Text(reader.row[at].trim())))
     }
   } catch csv.ParseError(e) {
     fail mistake_on(e.line, "{e.kind.message()}")
   }
+}
+
+const blank_row_chars = ascii_set(" \t,;|\"")
+
+// Blank rows are left out, since they can sway the guess. A line with an odd number of quotes is
+// part of a longer row.
+fn guess_separator(text: Str) -> csv.Separator {
+  filled = text.lines().filter(line => {
+    not line.trim_chars(blank_row_chars).is_empty() or line.count("\"") % 2 == 1
+  })
+
+  csv.guess_separator(filled.join("\n"))
 }
 
 pub fn mistake_on(line: Int, problem: Str) -> Mistake {
