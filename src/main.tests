@@ -295,6 +295,88 @@ test "an amount is a gap if --missing names it, and else rain up to --max-mm and
   })
 }
 
+const early_january = "--rain rain.csv --crop crop.csv --season 1-1 --outlook 0/1/0"
+  + " --from 2028-01-05 --to 2028-01-07 --window 2 --min-pairs 5"
+
+const short_crop = "first_day,last_day,dry_days\n0,5,3\n"
+
+fn one_january(fifteenth: Str) -> Text {
+  amounts = "0 0 5 12 0 0 0 3 0 8 20 4 0 0 {fifteenth} 0 6 0 0 9 15 0 0 0 2 0 7 11 0 0 1"
+  var text = "date,rain_mm\n"
+  for at, amount in amounts.words().list() { text.add("2020-01-{(at + 1).zero_pad(2)},{amount}\n") }
+  text
+}
+
+fn january_report(chance: Str) -> CommandResult {
+  CommandResult {
+    stdout: """
+      Years classed as dry: none
+      Years classed as normal: 2020
+      Years classed as wet: none
+
+      Chance of a damaging dry spell (outlook: 0.00% dry, 100.00% normal, 0.00% wet)
+      planting    if dry  if normal  if wet  {"chance".pad_start(chance.size)}
+      2028-01-05       -  {chance.pad_start(9)}       -  {chance}
+      2028-01-06       -  {chance.pad_start(9)}       -  {chance}
+      2028-01-07       -  {chance.pad_start(9)}       -  {chance}
+
+      Safest 2-day window: 2028-01-05 to 2028-01-06 (highest chance {chance})
+
+      """,
+  }
+}
+
+test "an amount equal to --max-mm is rain, and a named code above it is a gap" with scenarios {
+  (amount, option, chance) = each(
+    ("700", "", "30.77%"),
+    ("812.5", "--max-mm 812.5", "30.77%"),
+    ("999.0", "--missing 999", "33.62%"),
+  )
+  with_tool(() => {
+    write_file("rain.csv", one_january(amount))
+    write_file("crop.csv", short_crop)
+    expect run_command("{early_january} {option}") == january_report(chance)
+  })
+}
+
+test "too much rain is reported on its true line, even below a skipped row" with scenarios {
+  with_tool(() => {
+    write_file("crop.csv", short_crop)
+    write_file("rain.csv", one_january("999"))
+    expect refusal(early_january).contains("line 16: rain_mm has to be at most 700 (--max-mm)")
+    write_file("rain.csv", one_january("150.1").replace("2020-01-03", ",\n2020-01-03"))
+    expect refusal("{early_january} --max-mm 150").starts_with("dryspell: rain.csv: line 17: ")
+  })
+}
+
+test "a chance shown as >99.99% is recommended, and one of 100.00% isn't" with scenarios {
+  with_tool(() => {
+    write_file("rain.csv", one_january("0"))
+    write_file("crop.csv", "first_day,last_day,dry_days\n0,20,1\n")
+    expect run_command(early_january) == january_report(">99.99%")
+
+    rows = List.filled_by(31, at => "2020-01-{(at + 1).zero_pad(2)},0\n")
+    write_file("rain.csv", "date,rain_mm\n{rows.join("")}")
+    write_file("crop.csv", short_crop)
+    expect run_command(early_january) == CommandResult {
+      exit_code: 1,
+      stdout: january_report("100.00%").stdout.replace(
+        "Safest 2-day window: 2028-01-05 to 2028-01-06 (highest chance 100.00%)",
+        "No recommendation: every 2-day window with enough data has a date of certain damage.",
+      ),
+    }
+  })
+}
+
+test "rows of only separators are skipped in both files" with scenarios {
+  rain = one_january("0").replace(",", ";").replace("2020-01-09", " ; \n2020-01-09")
+  with_tool(() => {
+    write_file("rain.csv", "{rain};\n;\n")
+    write_file("crop.csv", "{short_crop},,\n")
+    expect run_command(early_january) == january_report("40.86%")
+  })
+}
+
 test "a stage's name may be in Latin-1" with scenarios {
   with_tool(() => {
     before = run_command(late_april)
