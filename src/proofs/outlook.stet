@@ -21,13 +21,15 @@ pub proof fn weighted_keeps_order(outlook: Outlook, less: [Ratio], more: [Ratio]
 
   // Each part keeps the order, and so does each of the two additions.
   part_keeps_order(outlook, outlook.dry, less[0], more[0])
-  part_keeps_order(outlook, outlook.normal, less[1], more[1])
+  part_keeps_order(outlook, outlook.normal, less[1], more[1])  // The second part.
   part_keeps_order(outlook, outlook.wet, less[2], more[2])
   less_dry = outlook.part(outlook.dry, less[0])
   more_dry = outlook.part(outlook.dry, more[0])
   less_normal = outlook.part(outlook.normal, less[1])
   more_normal = outlook.part(outlook.normal, more[1])
   ratio.plus_keeps_order(less_dry, more_dry, less_normal, more_normal)
+
+  // The second addition brings in the wet years.
   ratio.plus_keeps_order(
     less_dry.plus(less_normal),
     more_dry.plus(more_normal),
