@@ -14,6 +14,11 @@ None.
    date, the safest of those is.
 6. A year is never put in a drier class than a year that had less rain.
 7. No amount above `--max-mm` is ever counted as rain, or taken as a gap unless `--missing` names it.
+8. A replay is called damaged or spared only if no weather on its missing days could make it
+   otherwise, and unknown only if it could go either way.
+9. Each classed year counts exactly once for each date, however many spells it had.
+10. `--history` only adds its sections. The chances, the exclusions, the recommendation and the exit
+    code are the same with it as without it.
 
 ## Other rules
 - A spell may begin before its sensitive period, though not before planting.
@@ -49,3 +54,9 @@ None.
 - Two columns with one name are refused, even unused ones.
 - A date with slashes is read with the day first.
 - Only `--missing` may be given more than once. Each names one code, so `999,9` is one number.
+- A replay may begin before the year 0, or reach past 9999. Those days are missing, like any others
+  outside the record.
+- In a year with no 29 February, a window with both the 28th and the 29th counts the 28th's replay
+  twice, once for each date.
+- `first damage` is the sensitive day on which a run of dry readings is first long enough, and not
+  the day that the run began. A missing day could hide earlier damage.
