@@ -76,6 +76,6 @@ spec fn was_read_as(readings: Readings, date: Date?, kind: Weather, wet_from: Mi
   date is some(day) and readings.get(day) is some(rain) and (rain < wet_from) == (kind == :dry)
 }
 
-fn weather(rain: Millimeters, wet_from: Millimeters) -> Weather {
+pub fn weather(rain: Millimeters, wet_from: Millimeters) -> Weather {
   if rain >= wet_from { :wet } else { :dry }
 }
