@@ -1,6 +1,8 @@
 // The months that an outlook is about, and the year that's built around them.
 import time { Date, Month, Year, YearMonth }
 
+const days_in_400_years = 146_097
+
 // It runs over New Year if `last` is below `first`.
 pub data Season { first: Month, last: Month }
 
@@ -63,6 +65,17 @@ pub fn Season.year_of(self, date: Date) -> Int {
 
   lead_months = (12 - @month_count()) / 2
   (date.year * 12 + date.month - @first + lead_months).floor_div(12)
+}
+
+// The `Date.day_number` of this date's month and day, in the month that belongs to `year`. Where
+// there's no 29 February, it's the 28th.
+pub fn Season.same_day_in(self, year: Int, date: Date) -> Int {
+  calendar_year = date.year + year - @year_of(date)
+
+  // That may be -1 or 10000, which a Date can't hold. But the calendar repeats every 400 years.
+  month = YearMonth { year: calendar_year.floor_mod(400), month: date.month }
+  alike = month.first_day().with_day(date.day)
+  alike.day_number() + calendar_year.floor_div(400) * days_in_400_years
 }
 
 pub fn Season.year_name(self, year: Int) -> Text {
