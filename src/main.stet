@@ -5,11 +5,14 @@ import system
 import time { Date }
 import ./crop
 import ./gauge
+import ./history { History }
 import ./outlook { Outlook }
 import ./planting { MinPairs, Model }
+import ./replay { Replayer }
 import ./report
 import ./season { Season }
 import ./sheet { Mistake }
+import ./timeline { Timeline }
 import ./transitions
 import ./years { Percent }
 
@@ -34,6 +37,7 @@ data Options {
   missing: List<Text>,         // a code for a missing reading, such as -9999
   counts: Bool,                // also print the counted pairs of days
   exact: Bool,                 // also print each chance as a fraction
+  history: Bool,               // also print how each date would have fared in past years
 } where from <= to, "--to is before --from"
 
 Options is cli.Cli {
@@ -85,6 +89,12 @@ fn run(options: Options) -> Outcome {
   if options.counts { sections.push(report.pair_counts(model.counts)) }
   sections.push(report.chances(advice.assessments, options.outlook))
   if options.exact { sections.push(report.exact_chances(advice.assessments)) }
+  if options.history {
+    replayer = Replayer(Timeline(readings, options.wet_mm), model.crop)
+    past = History { replayer, season: options.season, year_types }
+    sections.push(report.past_by_date(dates.map(date => past.of_date(date, options.outlook))))
+  }
+
   sections.push(report.recommendation(advice.assessments, advice.recommendation, window_days))
   Outcome { text: sections.join("\n"), has_recommendation: advice.recommendation is :plant(_) }
 }

@@ -408,3 +408,21 @@ test "a reader that goes away ends the tool with 141" with scenarios {
     expect process.wait_for_exit(1m) == 141
   })
 }
+
+test "with no classed year, --history still has a row for each date" with scenarios {
+  with_tool(() => {
+    ran = run_command("{late_april.replace("4-4", "5-5")} --history")
+    expect ran.exit_code == 1
+    expect ran.stdout.ends_with("""
+
+      Past years by planting date
+      planting    damaged  spared  unknown  at least  at most
+      2027-04-28        0       0        0         -        -
+      2027-04-29        0       0        0         -        -
+      2027-04-30        0       0        0         -        -
+
+      No recommendation: every 3-day window has a date with too little data.
+
+      """)
+  })
+}

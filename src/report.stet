@@ -2,6 +2,7 @@
 import time
 import unicode
 import ./fraction { Fraction }
+import ./history { DateSummary, Tally }
 import ./outlook { Outlook }
 import ./planting { Assessment, Sample }
 import ./season { Season }
@@ -74,6 +75,21 @@ pub fn exact_chances(assessments: [Assessment]) -> Text {
   }
 
   text
+}
+
+pub fn past_by_date(summaries: [DateSummary]) -> Text {
+  var rows: List<List<Text>> = [["planting", "damaged", "spared", "unknown", "at least", "at most"]]
+  for summary in summaries {
+    shares = [summary.at_least, summary.at_most].map(share => percent(share))
+    rows.push(["{summary.date}"] + tally_cells(summary.years) + shares)
+  }
+
+  "Past years by planting date\n"
+    + unicode.format_table(rows, [:left, :right, :right, :right, :right, :right])
+}
+
+fn tally_cells(tally: Tally) -> List<Text> {
+  ["{tally.damaged}", "{tally.spared}", "{tally.unknown}"]
 }
 
 pub fn recommendation(assessments: [Assessment], recommended: Recommendation, length: Int) -> Text {

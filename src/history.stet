@@ -1,0 +1,49 @@
+// How the planting dates would have fared in each classed year.
+import time { Date }
+import ./fraction { Fraction }
+import ./outlook { Outlook }
+import ./replay { Replayer, Verdict }
+import ./season { Season }
+import ./years { YearType, YearTypes }
+
+pub data History { replayer: Replayer, season: Season, year_types: YearTypes }
+
+pub data Tally { damaged: Size, spared: Size, unknown: Size }
+
+// The shares are none if a year type that has weight has no years.
+pub data DateSummary { date: Date, years: Tally, at_least: Fraction?, at_most: Fraction? }
+
+pub fn History.of_date(self, date: Date, outlook: Outlook) -> DateSummary {
+  var total = Tally { damaged: 0, spared: 0, unknown: 0 }
+  var least = Map<YearType, Fraction>(), most = Map<YearType, Fraction>()
+  for year_type in YearType.all {
+    members = @year_types.keys().filter(year => @year_types.get(year) == year_type)
+    if members.is_empty() { continue }
+    tally = tally_of(members.map(year => @verdict(year, date)))
+    total = total.plus(tally)
+    least[year_type] = Fraction.of(tally.damaged, members.size)
+    most[year_type] = Fraction.of(tally.damaged + tally.unknown, members.size)
+  }
+
+  DateSummary { date, years: total, at_least: outlook.blend(least), at_most: outlook.blend(most) }
+}
+
+fn History.verdict(self, year: Int, date: Date) -> Verdict {
+  @replayer.verdict(@season.same_day_in(year, date))
+}
+
+fn tally_of(verdicts: [Verdict]) -> Tally {
+  Tally {
+    damaged: verdicts.count(verdict => verdict is :damaged(_)),
+    spared: verdicts.count(verdict => verdict is :spared),
+    unknown: verdicts.count(verdict => verdict is :unknown),
+  }
+}
+
+fn Tally.plus(self, other: Tally) -> Tally {
+  Tally {
+    damaged: @damaged + other.damaged,
+    spared: @spared + other.spared,
+    unknown: @unknown + other.unknown,
+  }
+}

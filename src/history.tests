@@ -1,0 +1,56 @@
+import ./crop { Crop, Period }
+import ./gauge { Readings }
+import ./helpers { day }
+import ./timeline { Timeline }
+
+// Each year has its first days of April: d for a dry one, w for a wet one and ? for a missing one.
+// A year with no type is left out.
+fn aprils(years: [(Int, YearType?, Str)], periods: [Period]) -> History {
+  var readings = Readings(), year_types = YearTypes()
+  for (year, classed, days) in years {
+    if classed is some(year_type) { year_types[year] = year_type }
+    for at, mark in days.bytes {
+      if mark != '?' {
+        readings[Date { year, month: 4, day: at + 1 }] = if mark == 'w' { 1 } else { 0 }
+      }
+    }
+  }
+
+  replayer = Replayer(Timeline(readings, 1), Crop { periods })
+  History { replayer, season: Season { first: 4, last: 4 }, year_types }
+}
+
+const two_in_five = [Period { first_day: 0, last_day: 4, dry_days: 2 }]
+
+// 2001 has two spells, 2004 is left out, and no year is wet.
+fn five_aprils() -> History {
+  aprils(
+    [
+      (2005, :normal, "wwddww"),
+      (2001, :dry, "ddwddw"),
+      (2002, :dry, "d?wwww"),
+      (2003, :dry, "dwdwdd"),
+      (2004, none, "dddddd"),
+    ],
+    two_in_five,
+  )
+}
+
+test "each classed year counts once, and unknown years stay in the divisor" {
+  summary = five_aprils().of_date(day("2027-04-01"), Outlook { dry: 3, normal: 1, wet: 0 })
+  expect summary.years == Tally { damaged: 2, spared: 1, unknown: 1 }
+  expect summary.at_least?.exact_text() == "1/2"  // 3/4 * 1/3 + 1/4
+  expect summary.at_most?.exact_text() == "3/4"   // 3/4 * 2/3 + 1/4
+}
+
+test "a year whose type has no weight is counted, but adds to neither share" {
+  summary = five_aprils().of_date(day("2027-04-01"), Outlook { dry: 1, normal: 0, wet: 0 })
+  expect summary.years == Tally { damaged: 2, spared: 1, unknown: 1 }
+  expect summary.at_least?.exact_text() == "1/3" and summary.at_most?.exact_text() == "2/3"
+}
+
+test "there are no shares if a type that has weight has no years" {
+  summary = five_aprils().of_date(day("2027-04-01"), Outlook { dry: 1, normal: 1, wet: 1 })
+  expect summary.years == Tally { damaged: 2, spared: 1, unknown: 1 }
+  expect summary.at_least is none and summary.at_most is none
+}
