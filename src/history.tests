@@ -54,3 +54,23 @@ test "there are no shares if a type that has weight has no years" {
   expect summary.years == Tally { damaged: 2, spared: 1, unknown: 1 }
   expect summary.at_least is none and summary.at_most is none
 }
+
+test "each classed year has a row for the window, oldest first" {
+  rows = five_aprils().by_year([day("2027-04-01"), day("2027-04-02")])
+  expect rows.map(row => (row.year, row.year_type, row.dates, row.first_damage)) == [
+    (2001, :dry, Tally { damaged: 2, spared: 0, unknown: 0 }, day("2001-04-02")),
+    (2002, :dry, Tally { damaged: 0, spared: 1, unknown: 1 }, none),
+    (2003, :dry, Tally { damaged: 1, spared: 1, unknown: 0 }, day("2003-04-06")),
+    (2005, :normal, Tally { damaged: 2, spared: 0, unknown: 0 }, day("2005-04-04")),
+  ]
+}
+
+test "the first damage needn't be to the first planting" {
+  periods = [
+    Period { first_day: 0, last_day: 0, dry_days: 1 },
+    Period { first_day: 4, last_day: 4, dry_days: 1 },
+  ]
+  rows =
+    aprils([(2001, :normal, "wdwwdw")], periods).by_year([day("2027-04-01"), day("2027-04-02")])
+  expect rows[0].dates.damaged == 2 and rows[0].first_damage == day("2001-04-02")
+}

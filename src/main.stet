@@ -93,6 +93,10 @@ fn run(options: Options) -> Outcome {
     replayer = Replayer(Timeline(readings, options.wet_mm), model.crop)
     past = History { replayer, season: options.season, year_types }
     sections.push(report.past_by_date(dates.map(date => past.of_date(date, options.outlook))))
+    if advice.recommendation is :plant(window) {
+      safest = dates[window.start..window.start + window_days]
+      sections.push(report.past_in_window(options.season, past.by_year(safest)))
+    }
   }
 
   sections.push(report.recommendation(advice.assessments, advice.recommendation, window_days))

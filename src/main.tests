@@ -426,3 +426,39 @@ test "with no classed year, --history still has a row for each date" with scenar
       """)
   })
 }
+
+test "--history only adds its sections, just before the last line" with scenarios {
+  with_tool(() => {
+    // These give a window, too little data and certain damage.
+    (wet_day, min_pairs, has_window) = each((8, 5, true), (8, 99, false), (0, 5, false))
+    write_file("rain.csv", three_aprils().replace(",8\n", ",{wet_day}\n"))
+    command = late_april.replace("50/30/20", "0/1/0")
+      + " --window 2 --min-pairs {min_pairs} {each("", "--exact --counts")}"
+    ran = run_command("{command} --history")
+    var sections = ran.stdout.split_text("\n\n").map(section => Text(section))
+    if has_window {
+      expect sections.remove(sections.size - 2).starts_with("Past years in the safest window\n")
+    }
+
+    expect sections.remove(sections.size - 2).starts_with("Past years by planting date\n")
+    expect run_command(command) == CommandResult { ..ran, stdout: sections.join("\n\n") }
+  })
+}
+
+test "a replay may begin before the calendar does, or after it ends" with scenarios {
+  (month, year, date, counts) = each(
+    (1, "0000", "2027-12-29", "1       0        0"),
+    (1, "0000", "2027-12-28", "0       0        1"),
+    (12, "9999", "2027-12-29", "1       0        0"),
+    (12, "9999", "2027-12-30", "0       0        1"),
+    (12, "9999", "2028-02-29", "0       0        1"),
+  )
+  rows = List.filled_by(31, at => "{at + 1}/{month}/{year},0\n")
+  with_tool(() => {
+    write_file("rain.csv", "date,rain_mm\n{rows.join("")}")
+    write_file("crop.csv", short_crop)
+    options = inputs.replace("4-4", "{month}-{month}")
+    ran = run_command("{options} --from {date} --to {date} --history")
+    expect ran.exit_code == 1 and ran.stdout.contains("\n{date}        {counts} ")
+  })
+}

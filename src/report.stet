@@ -2,7 +2,7 @@
 import time
 import unicode
 import ./fraction { Fraction }
-import ./history { DateSummary, Tally }
+import ./history { DateSummary, Tally, YearSummary }
 import ./outlook { Outlook }
 import ./planting { Assessment, Sample }
 import ./season { Season }
@@ -86,6 +86,18 @@ pub fn past_by_date(summaries: [DateSummary]) -> Text {
 
   "Past years by planting date\n"
     + unicode.format_table(rows, [:left, :right, :right, :right, :right, :right])
+}
+
+pub fn past_in_window(season: Season, summaries: [YearSummary]) -> Text {
+  var rows: List<List<Text>> = [["year", "type", "damaged", "spared", "unknown", "first damage"]]
+  for summary in summaries {
+    labels: List<Text> = [season.year_name(summary.year), summary.year_type.name]
+    first_damage = summary.first_damage?.text() else "-"
+    rows.push(labels + tally_cells(summary.dates) + [first_damage])
+  }
+
+  "Past years in the safest window\n"
+    + unicode.format_table(rows, [:left, :left, :right, :right, :right, :right])
 }
 
 fn tally_cells(tally: Tally) -> List<Text> {
