@@ -17,6 +17,7 @@ from itertools import zip_longest
 
 TYPES = ["dry", "normal", "wet"]
 WEATHER = {True: "dry", False: "wet"}
+VERDICTS = ["damaged", "spared", "unknown"]
 DEFAULTS = {"wet-mm": 1, "min-pairs": 20, "min-coverage": 80, "window": 10}
 
 
@@ -85,11 +86,13 @@ def percent(chance):
     return "%d.%02d%%" % divmod(math.floor(chance * 10_000 + Fraction(1, 2)), 100)
 
 
+def year_name(year, first_month, month_count):
+    return f"{year}/{(year + 1) % 100:02}" if first_month + month_count > 13 else str(year)
+
+
 def year_lines(types, on_record, first_month, month_count):
     def names(years):
-        if first_month + month_count > 13:
-            return " ".join(f"{year}/{(year + 1) % 100:02}" for year in sorted(years))
-        return " ".join(map(str, sorted(years)))
+        return " ".join(year_name(year, first_month, month_count) for year in sorted(years))
 
     lines = [
         f"Years classed as {kind}: {names(y for y in types if types[y] == kind) or 'none'}"
@@ -108,8 +111,59 @@ def count_lines(counts):
     ]
 
 
+def planting_in(year, planted, season):
+    months = [date(y, planted.month, 1) for y in range(year - 2, year + 3)]
+    [month] = [month for month in months if nearest_season(month, *season) == year]
+    is_absent = (planted.month, planted.day) == (2, 29) and not calendar.isleap(month.year)
+    return month.replace(day=28 if is_absent else planted.day)
+
+
+def replay(is_dry, periods, planted):
+    """Returns the verdict and any first damage, by following every weather that fits the record."""
+    unharmed_runs, some_were_harmed = {0}, False
+    for age in range(max(last for _, last, _ in periods) + 1):
+        day = planted + timedelta(age)
+        ways = [is_dry[day]] if day in is_dry else [True, False]
+        runs = {run + 1 if dry else 0 for run in unharmed_runs for dry in ways}
+        limits = [limit for first, last, limit in periods if first <= age <= last]
+        unharmed_runs = {run for run in runs if all(run < limit for limit in limits)}
+        if not unharmed_runs:
+            return "damaged", day
+        some_were_harmed |= unharmed_runs != runs
+    return "unknown" if some_were_harmed else "spared", None
+
+
+def history_parts(is_dry, periods, season, types, shares, dates, window, seen):
+    verdicts, damage = {}, {}
+    for year in types:
+        for day in dates:
+            planted = planting_in(year, day, season)
+            verdicts[year, day], damage[year, day] = replay(is_dry, periods, planted)
+    seen.update(f"replay {verdict}" for verdict in verdicts.values())
+
+    def tally(years, days):
+        found = Counter(verdicts[year, day] for year in years for day in days)
+        return " ".join(str(found[verdict]) for verdict in VERDICTS)
+
+    def share(day, counted):
+        sizes = Counter(types.values())
+        if any(shares[kind] and not sizes[kind] for kind in TYPES):
+            return None
+        return sum(shares[k] / sizes[k] for y, k in types.items() if verdicts[y, day] in counted)
+
+    by_date = ["Past years by planting date", "planting damaged spared unknown at least at most"]
+    for day in dates:
+        least, most = share(day, ["damaged"]), share(day, ["damaged", "unknown"])
+        by_date.append(f"{day} {tally(types, [day])} {percent(least)} {percent(most)}")
+    by_year = ["Past years in the safest window", "year type damaged spared unknown first damage"]
+    for year in sorted(types):
+        first = min(filter(None, (damage[year, day] for day in window)), default="-")
+        by_year.append(f"{year_name(year, *season)} {types[year]} {tally([year], window)} {first}")
+    return [by_date, by_year] if window else [by_date]
+
+
 def expected(rain, periods, season, weights, dates, options, seen):
-    """Returns the exit code, and the lines of each part of the output."""
+    """Returns the exit code, the lines of each part of the output, and those that --history adds."""
     types = classify(rain, options["min-coverage"], *season)
     is_dry = {day: amount < options["wet-mm"] for day, amount in rain.items()}
     counts = Counter(
@@ -145,8 +199,10 @@ def expected(rain, periods, season, weights, dates, options, seen):
     allowed = [(max(chances), at) for chances, at in windows if None not in chances]
     advice = f"No recommendation: every {length}-day window has a date with too little data."
     hopeful = [(worst, at) for worst, at in allowed if 1 not in trusted[at : at + length]]
+    window = []
     if hopeful:
         worst, at = min(hopeful)
+        window = dates[at : at + length]
         advice = f"Safest {length}-day window: {dates[at]} to {dates[at + length - 1]}"
         advice += f" (highest chance {percent(worst)})"
         seen.add("all windows" if len(allowed) == len(windows) else "some windows")
@@ -156,7 +212,8 @@ def expected(rain, periods, season, weights, dates, options, seen):
         seen.add("certain")
 
     years = year_lines(types, {nearest_season(day, *season) for day in rain}, *season)
-    return 0 if hopeful else 1, [years, count_lines(counts), table, exact, [advice]]
+    history = history_parts(is_dry, periods, season, types, shares, dates, window, seen)
+    return 0 if hopeful else 1, [years, count_lines(counts), table, exact, [advice]], history
 
 
 def check(seed, seen):
@@ -203,11 +260,16 @@ def check(seed, seen):
         --season {first_month}-{(first_month + month_count - 2) % 12 + 1}
         --outlook {"/".join(map(str, weights))} --from {dates[0]} --to {dates[-1]}
         {" ".join(f"--{name} {float(value):g}" for name, value in given.items())}"""
+    code, parts, history = expected(rain, periods, season, weights, dates, options, seen)
+    compare(seed, arguments, code, parts)
+    compare(seed, f"{arguments} --history", code, parts[:-1] + history + parts[-1:])
+
+
+def compare(seed, arguments, code, parts):
     ran = subprocess.run([os.environ["PROGRAM"], *arguments.split()], capture_output=True, text=True)
 
     # The tests in src/ check how the columns are spaced.
     printed = [" ".join(line.split()) for line in ran.stdout.splitlines()]
-    code, parts = expected(rain, periods, season, weights, dates, options, seen)
     lines = "\n\n".join("\n".join(part) for part in parts).split("\n")
     assert ran.returncode == code, f"seed {seed}: it exited with {ran.returncode}. {ran.stderr}"
     for got, wanted in zip_longest(printed, lines):
@@ -217,4 +279,5 @@ def check(seed, seen):
 seen = set()
 for seed in range(60):
     check(seed, seen)
-assert seen == {"unknown", "thin", "trusted", "all windows", "some windows", "certain"}, seen
+cases = {"unknown", "thin", "trusted", "all windows", "some windows", "certain"}
+assert seen == cases | {f"replay {verdict}" for verdict in VERDICTS}, seen

@@ -34,3 +34,9 @@ printf 'first_day,last_day,dry_days\n0,30,15\n31,365,60\n' > cassava.csv
 "$PROGRAM" --rain rain.csv --crop cassava.csv --season 10-3 --outlook 1/1/1 \
   --from 2028-01-01 --to 2028-12-31 > out
 test "$(grep -c '^2028-.*%$' out)" = 366
+
+# With --history, each date counts all 200 seasons, and the rest of the report is the same.
+"$PROGRAM" --rain rain.csv --crop cassava.csv --season 10-3 --outlook 1/1/1 \
+  --from 2028-01-01 --to 2028-12-31 --history > history
+test "$(sed -n '/^Past years by/,/^$/p' history | awk '$2 + $3 + $4 == 200' | wc -l)" -eq 366
+sed '/^Past years/,/^$/d' history | cmp - out
