@@ -70,6 +70,14 @@ pub fn Season.year_of(self, date: Date) -> Int {
 // The `Date.day_number` of this date's month and day, in the month that belongs to `year`. Where
 // there's no 29 February, it's the 28th.
 pub fn Season.same_day_in(self, year: Int, date: Date) -> Int {
+  claim every same: Date {
+    if @year_of(same) == year
+        and same.month == date.month
+        and same.day == min(date.day, time.month_length(same.year, same.month)) {
+      result == time.epoch_day(same)
+    }
+  }
+
   calendar_year = date.year + year - @year_of(date)
 
   // That may be -1 or 10000, which a Date can't hold. But the calendar repeats every 400 years.
