@@ -1,7 +1,10 @@
 // How the planting dates would have fared in each classed year.
+part proofs/history
+
 import time { Date }
 import ./fraction { Fraction }
 import ./outlook { Outlook }
+import ./ratio { Ratio }
 import ./replay { Replayer, Verdict }
 import ./season { Season }
 import ./years { YearType, YearTypes }
@@ -16,18 +19,56 @@ pub data DateSummary { date: Date, years: Tally, at_least: Fraction?, at_most: F
 pub data YearSummary { year: Int, year_type: YearType, dates: Tally, first_damage: Date? }
 
 pub fn History.of_date(self, date: Date, outlook: Outlook) -> DateSummary {
+  spec classed = @year_types.keys()
+  claim result.date == date
+
+  // Each classed year counts once, whatever its weight and however many spells it had.
+  claim @is_tally(result.years, classed, date)
+  claim (result.at_least is not none) == @has_years_for(outlook)
+  claim (result.at_most is not none) == @has_years_for(outlook)
+  claim if result.at_least is some(share) {
+    share.value() == outlook.weighted(@least(:dry, date), @least(:normal, date), @least(:wet, date))
+  }
+
+  claim if result.at_most is some(share) {
+    share.value() == outlook.weighted(@most(:dry, date), @most(:normal, date), @most(:wet, date))
+  }
+
   var total = Tally { damaged: 0, spared: 0, unknown: 0 }
   var least = Map<YearType, Fraction>(), most = Map<YearType, Fraction>()
-  for year_type in YearType.all {
-    members = @year_types.keys().filter(year => @year_types.get(year) == year_type)
-    if members.is_empty() { continue }
-    tally = tally_of(members.map(year => @verdict(year, date)))
+  for at, year_type in YearType.all {
+    invariant @is_tally(total, @years_before(at, classed), date)
+    invariant every each: YearType {
+      least.has(each) == most.has(each)
+        and least.has(each) == (Int(each) < at and @years_of(each).size > 0)
+    }
+
+    invariant every each, share in least { share.value() == @least(each, date) }
+    invariant every each, share in most { share.value() == @most(each, date) }
+
+    tally = @tally_of_type(year_type, date)
+    proof one_more_type(self, classed, year_type, date)
     total = total.plus(tally)
-    least[year_type] = Fraction.of(tally.damaged, members.size)
-    most[year_type] = Fraction.of(tally.damaged + tally.unknown, members.size)
+    if tally.size() == 0 { continue }
+    least[year_type] = Fraction.of(tally.damaged, tally.size())
+    most[year_type] = Fraction.of(tally.damaged + tally.unknown, tally.size())
   }
 
   DateSummary { date, years: total, at_least: outlook.blend(least), at_most: outlook.blend(most) }
+}
+
+fn History.tally_of_type(self, year_type: YearType, date: Date) -> Tally {
+  claim @is_tally(result, @years_of(year_type), date)
+
+  members = @year_types.keys().filter(year => @year_types.get(year) == year_type)
+  verdicts = members.map(year => @verdict(year, date))
+  proof counts_agree(
+    verdicts,
+    members,
+    year => @was_damaged(year, date),
+    year => @was_spared(year, date),
+  )
+  tally_of(verdicts)
 }
 
 // How these dates fared in each classed year, oldest first.
@@ -54,10 +95,15 @@ fn first_damage(verdicts: [Verdict]) -> Date? {
 }
 
 fn History.verdict(self, year: Int, date: Date) -> Verdict {
+  claim (result is :damaged(_)) == @was_damaged(year, date)
+  claim (result is :spared) == @was_spared(year, date)
+
   @replayer.verdict(@season.same_day_in(year, date))
 }
 
 fn tally_of(verdicts: [Verdict]) -> Tally {
+  claim result.size() == verdicts.size
+
   Tally {
     damaged: verdicts.count(verdict => verdict is :damaged(_)),
     spared: verdicts.count(verdict => verdict is :spared),
@@ -71,4 +117,41 @@ fn Tally.plus(self, other: Tally) -> Tally {
     spared: @spared + other.spared,
     unknown: @unknown + other.unknown,
   }
+}
+
+fn Tally.size(self) -> Int { @damaged + @spared + @unknown }
+
+spec fn History.is_tally(self, tally: Tally, years: [Int], date: Date) -> Bool {
+  tally.damaged == years.count(year => @was_damaged(year, date))
+    and tally.spared == years.count(year => @was_spared(year, date))
+    and tally.damaged + tally.spared + tally.unknown == years.size
+}
+
+spec fn History.was_damaged(self, year: Int, date: Date) -> Bool {
+  @replayer.is_always_damaged(@season.same_day_in(year, date))
+}
+
+spec fn History.was_spared(self, year: Int, date: Date) -> Bool {
+  @replayer.is_never_damaged(@season.same_day_in(year, date))
+}
+
+spec fn History.years_of(self, year_type: YearType) -> [Int] {
+  @year_types.keys().filter(year => @year_types.get(year) == year_type)
+}
+
+spec fn History.has_years_for(self, outlook: Outlook) -> Bool {
+  every year_type: YearType {
+    outlook.weight(year_type) == 0 or @years_of(year_type).size > 0
+  }
+}
+
+// The share of a type's years that were damaged, and the share that may have been.
+spec fn History.least(self, year_type: YearType, date: Date) -> Ratio {
+  members = @years_of(year_type)
+  ratio.of(members.count(year => @was_damaged(year, date)), members.size)
+}
+
+spec fn History.most(self, year_type: YearType, date: Date) -> Ratio {
+  members = @years_of(year_type)
+  ratio.of(members.size - members.count(year => @was_spared(year, date)), members.size)
 }
