@@ -73,11 +73,24 @@ fn History.tally_of_type(self, year_type: YearType, date: Date) -> Tally {
 
 // How these dates fared in each classed year, oldest first.
 pub fn History.by_year(self, dates: [Date]) -> List<YearSummary> {
+  claim result.map(row => row.year) == @year_types.keys().sorted()
+  claim every row in result {
+    @has_right_counts(row, dates) and @has_first_damage(row, dates)
+  }
+
   @year_types.keys().sorted().map(year => @of_year(year, dates))
 }
 
 fn History.of_year(self, year: Int, dates: [Date]) -> YearSummary {
+  claim result.year == year, @has_right_counts(result, dates), @has_first_damage(result, dates)
+
   verdicts = dates.map(date => @verdict(year, date))
+  proof counts_agree(
+    verdicts,
+    dates,
+    date => @was_damaged(year, date),
+    date => @was_spared(year, date),
+  )
   YearSummary {
     year,
     year_type: @year_types[year],
@@ -88,6 +101,14 @@ fn History.of_year(self, year: Int, dates: [Date]) -> YearSummary {
 
 // A later planting may be damaged sooner than an earlier one.
 fn first_damage(verdicts: [Verdict]) -> Date? {
+  claim every verdict in verdicts {
+    if verdict is :damaged(day) { result is some(first) and time.epoch_day(first) <= day }
+  }
+
+  claim if result is some(first) {
+    any verdict in verdicts { verdict is :damaged(day) and time.epoch_day(first) == day }
+  }
+
   days = verdicts.filter_map(verdict => if verdict is :damaged(day) { day } else { none })
 
   // A day that shows damage has a reading, so it has a date.
@@ -154,4 +175,24 @@ spec fn History.least(self, year_type: YearType, date: Date) -> Ratio {
 spec fn History.most(self, year_type: YearType, date: Date) -> Ratio {
   members = @years_of(year_type)
   ratio.of(members.size - members.count(year => @was_spared(year, date)), members.size)
+}
+
+spec fn History.has_right_counts(self, row: YearSummary, dates: [Date]) -> Bool {
+  @year_types.get(row.year) == row.year_type
+    and row.dates.damaged == dates.count(date => @was_damaged(row.year, date))
+    and row.dates.spared == dates.count(date => @was_spared(row.year, date))
+    and row.dates.damaged + row.dates.spared + row.dates.unknown == dates.size
+}
+
+spec fn History.has_first_damage(self, row: YearSummary, dates: [Date]) -> Bool {
+  first = row.first_damage else return row.dates.damaged == 0
+  row.dates.damaged > 0
+    and @shows_damage(row.year, dates, time.epoch_day(first))
+    and every day: Int {
+      if @shows_damage(row.year, dates, day) { time.epoch_day(first) <= day }
+    }
+}
+
+spec fn History.shows_damage(self, year: Int, dates: [Date], day: Int) -> Bool {
+  any date in dates { @replayer.shows_damage(@season.same_day_in(year, date), day) }
 }
