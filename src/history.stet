@@ -34,6 +34,11 @@ pub fn History.of_date(self, date: Date, outlook: Outlook) -> DateSummary {
     share.value() == outlook.weighted(@most(:dry, date), @most(:normal, date), @most(:wet, date))
   }
 
+  // However many spells a year had, the shares are in order and never over 100%.
+  claim if result.at_least is some(low) and result.at_most is some(high) {
+    high.value().is_between(low.value(), ratio.of(1, 1))
+  }
+
   var total = Tally { damaged: 0, spared: 0, unknown: 0 }
   var least = Map<YearType, Fraction>(), most = Map<YearType, Fraction>()
   for at, year_type in YearType.all {
@@ -54,6 +59,7 @@ pub fn History.of_date(self, date: Date, outlook: Outlook) -> DateSummary {
     most[year_type] = Fraction.of(tally.damaged + tally.unknown, tally.size())
   }
 
+  proof shares_are_in_order(self, date, outlook)
   DateSummary { date, years: total, at_least: outlook.blend(least), at_most: outlook.blend(most) }
 }
 

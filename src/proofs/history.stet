@@ -1,4 +1,4 @@
-// Why adding up the three types' tallies counts each classed year once.
+// Why the tallies count each replay once, and why the two shares are in order.
 part of history
 
 // The years of the first `count` year types.
@@ -41,5 +41,29 @@ proof fn counts_agree<T: Exact>(
   last = items.size - 1
   if last >= 0 {
     counts_agree(verdicts[..last], items[..last], was_damaged, was_spared)
+  }
+}
+
+proof fn shares_are_in_order(history: History, date: Date, weights: Outlook) {
+  spec least = [history.least(:dry, date), history.least(:normal, date), history.least(:wet, date)]
+  spec most = [history.most(:dry, date), history.most(:normal, date), history.most(:wet, date)]
+  claim if history.has_years_for(weights) {
+    weights.weighted(most[0], most[1], most[2])
+      .is_between(weights.weighted(least[0], least[1], least[2]), ratio.of(1, 1))
+  }
+
+  if history.has_years_for(weights) {
+    prove every year_type: YearType {
+      history.least(year_type, date).numerator <= history.most(year_type, date).numerator
+    } by {
+      counts_overlap(
+        history.years_of(year_type),
+        year => history.was_damaged(year, date),
+        year => history.was_spared(year, date),
+      )
+    }
+
+    outlook.weighted_keeps_order(weights, least, most)
+    outlook.weighted_is_between(weights, most[0], most[1], most[2], ratio.of(0, 1), ratio.of(1, 1))
   }
 }
