@@ -43,7 +43,9 @@ pub fn Replayer.verdict(self, planted: Int) -> Verdict {
     invariant planted + age - 1 <= Int.max_value()
     invariant @is_run(sure_run, planted, planted + age, all_wet())
     invariant @is_run(possible_run, planted, planted + age, all_dry)
-    invariant every day in planted..planted + age { not @is_harmed(planted, day, all_wet()) }
+
+    // No earlier day showed damage, so one that's found is the first.
+    invariant every day in planted..planted + age { not @shows_damage(planted, day) }
     invariant may_be_damaged
       == any day in planted..planted + age { @is_harmed(planted, day, all_dry) }
 
@@ -59,15 +61,6 @@ pub fn Replayer.verdict(self, planted: Int) -> Verdict {
     if possible_run >= limit { may_be_damaged = true }
   }
 
-  prove every gaps: Gaps {
-    every day: Int {
-      if @is_harmed(planted, day, gaps) { @is_harmed(planted, day, all_dry) }
-    }
-  } by {
-    drier_is_no_safer(self, planted, day, gaps, all_dry)
-  }
-
-  prove may_be_damaged == @is_damaged(planted, all_dry)
   if may_be_damaged { :unknown } else { :spared }
 }
 

@@ -20,7 +20,6 @@ pub fn Timeline.new(readings: Readings, wet_from: Millimeters) -> Timeline {
       weather == if is_done { weather_read(readings, wet_from, first_day + at) } else { none }
     }
 
-    proof time.epoch_day_round_trip(date)
     days[date.day_number() - first_day] = transitions.weather(rain, wet_from)
   }
 

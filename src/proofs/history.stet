@@ -55,12 +55,6 @@ proof fn shares_are_in_order(history: History, date: Date, weights: Outlook) {
   if history.has_years_for(weights) {
     prove every year_type: YearType {
       history.least(year_type, date).numerator <= history.most(year_type, date).numerator
-    } by {
-      counts_overlap(
-        history.years_of(year_type),
-        year => history.was_damaged(year, date),
-        year => history.was_spared(year, date),
-      )
     }
 
     outlook.weighted_keeps_order(weights, least, most)

@@ -22,7 +22,7 @@ pub proof fn weighted_keeps_order(outlook: Outlook, less: [Ratio], more: [Ratio]
   // Each part keeps the order, and so does each of the two additions.
   part_keeps_order(outlook, outlook.dry, less[0], more[0])
   part_keeps_order(outlook, outlook.normal, less[1], more[1])  // The second part.
-  part_keeps_order(outlook, outlook.wet, less[2], more[2])
+  part_keeps_order(outlook, outlook.wet, less[2], more[2])     // The third.
   less_dry = outlook.part(outlook.dry, less[0])
   more_dry = outlook.part(outlook.dry, more[0])
   less_normal = outlook.part(outlook.normal, less[1])

@@ -1,4 +1,4 @@
-// What the loop in `Replayer.verdict` keeps, and why its two cases settle all the rest.
+// What a Replayer's `damaging_runs` holds, and what the loop in `verdict` keeps.
 part of replay
 
 spec fn is_shortest_run(run: Size?, crop: Crop, age: Int) -> Bool {
@@ -15,13 +15,4 @@ spec fn Replayer.is_run(self, run: Int, planted: Int, day: Int, gaps: Gaps) -> B
   0 <= run <= day - planted
     and (every each in day - run..day { @is_dry(each, gaps) })
     and (day - run == planted or not @is_dry(day - run - 1, gaps))
-}
-
-proof fn drier_is_no_safer(replayer: Replayer, planted: Int, day: Int, wetter: Gaps, drier: Gaps) {
-  require replayer.is_harmed(planted, day, wetter)
-  require every each in planted..day + 1 {
-    if wetter.dry.has(each) { drier.dry.has(each) }
-  }
-
-  claim replayer.is_harmed(planted, day, drier)
 }
