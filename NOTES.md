@@ -1,7 +1,10 @@
 # Notes
 
 ## Open questions about the spec
-None.
+- Should `--max-chance` recommend a date that's excluded for too little data, or at 100 a date of
+  certain damage? Its ticket asks for the dates whose chance is at most the percent, and names neither
+  rule 4 nor rule 5. So those rules are kept: such a date is in no stretch, and splits the dates
+  around it.
 
 ## Rules that must always hold
 1. A missing reading is never taken for a dry day, and the days on either side of it are never
@@ -9,9 +12,10 @@ None.
 2. A date's chance is exactly that of all the ways the weather could go that have a damaging spell,
    weighted by the outlook. A season with several spells counts once.
 3. A dry run carries on across the end of a month or a year.
-4. A date that depends on too little data is never recommended, and no other date is excluded.
-5. No date of certain damage is ever recommended. Whenever some window has enough data and no such
-   date, the safest of those is.
+4. A date that depends on too little data is never recommended, in a window or a stretch, and no
+   other date is excluded.
+5. No date of certain damage is ever recommended, even by `--max-chance 100`. Whenever some window has
+   enough data and no such date, the safest of those is.
 6. A year is never put in a drier class than a year that had less rain.
 7. No amount above `--max-mm` is ever counted as rain, or taken as a gap unless `--missing` names it.
 8. A replay is called damaged or spared only if no weather on its missing days could make it
@@ -19,6 +23,11 @@ None.
 9. Each classed year counts exactly once for each date, however many spells it had.
 10. `--history` only adds its sections. The chances, the exclusions, the recommendation and the exit
     code are the same with it as without it.
+11. No date in a stretch has an exact chance above `--max-chance`. Every other date is in one, unless
+    rule 4 or 5 forbids it.
+12. Stretches never overlap or touch, and each shows the highest chance of its own dates.
+13. `--max-chance` only adds its section. The rest of the report and the exit code are the same with it
+    as without it.
 
 ## Other rules
 - A spell may begin before its sensitive period, though not before planting.
@@ -60,3 +69,5 @@ None.
   twice, once for each date.
 - `first damage` is the sensitive day on which a run of dry readings is first long enough, and not
   the day that the run began. A missing day could hide earlier damage.
+- `--max-chance` is read by value, as `--wet-mm` is, so 3e1 and 30.0000000 are both 30. A decimal comma
+  is refused.
