@@ -12,6 +12,7 @@ import ./replay { Replayer }
 import ./report
 import ./season { Season }
 import ./sheet { Mistake }
+import ./stretch { MaxChance }
 import ./timeline { Timeline }
 import ./transitions
 import ./years { Percent }
@@ -38,6 +39,7 @@ data Options {
   counts: Bool,                // also print the counted pairs of days
   exact: Bool,                 // also print each chance as a fraction
   history: Bool,               // also print how each date would have fared in past years
+  max_chance: MaxChance?,      // also recommend the dates whose chance is at most this percent
 } where from <= to, "--to is before --from"
 
 Options is cli.Cli {
@@ -47,7 +49,8 @@ Options is cli.Cli {
   to as "--to DATE",
   wet_mm as "--wet-mm MM",
   max_mm as "--max-mm MM",
-  missing as "--missing CODE"
+  missing as "--missing CODE",
+  max_chance as "--max-chance PERCENT"
 }
 
 data Outcome { text: Text, has_recommendation: Bool }
@@ -97,6 +100,10 @@ fn run(options: Options) -> Outcome {
       safest = dates[window.start..window.start + window_days]
       sections.push(report.past_in_window(options.season, past.by_year(safest)))
     }
+  }
+
+  if options.max_chance is some(max_chance) {
+    sections.push(report.recommended_dates(dates, advice.stretches(max_chance), max_chance))
   }
 
   sections.push(report.recommendation(advice.assessments, advice.recommendation, window_days))

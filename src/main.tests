@@ -817,3 +817,85 @@ test "a replay uses the readings of a year that was left out" with scenarios {
     }
   })
 }
+
+test "--max-chance only adds its section, just before the last line" with scenarios {
+  with_tool(() => {
+    // These give a window, a stretch with no window, too little data and certain damage.
+    (wet_day, options, exit_code) = each(
+      (8, "--window 2 --min-pairs 5", 0),
+      (8, "--window 3 --min-pairs 5", 1),
+      (8, "--window 2 --min-pairs 99", 1),
+      (0, "--window 2 --min-pairs 5", 1),
+    )
+    write_file("rain.csv", three_aprils().replace(",8\n", ",{wet_day}\n"))
+    command = late_april.replace("50/30/20", "0/1/0")
+      + " {options} {each("", "--exact --counts --history")}"
+    ran = run_command("{command} --max-chance {each(0, 100)}")
+    var sections = ran.stdout.split_text("\n\n").map(section => Text(section))
+    expect ran.exit_code == exit_code
+    expect sections.remove(sections.size - 2).starts_with("Recommended dates (")
+    expect run_command(command) == CommandResult { ..ran, stdout: sections.join("\n\n") }
+  })
+}
+
+// The rows of the section that --max-chance adds, or its line "none".
+fn recommended_rows(command: Str) -> List<Text> {
+  ran = run_command(command)
+  sections = ran.stdout.split_text("\n\n").map(section => Text(section))
+  lines = sections[sections.size - 2].lines()
+  lines[1..].filter(line => not line.starts_with("from ")).map(line => Text(line))
+}
+
+test "--max-chance doesn't recommend an excluded date, though its chance is printed"
+    with scenarios {
+  with_tool(() => {
+    command = "{late_april} --max-chance 40"
+    expect recommended_rows("{command} --min-pairs 15")
+      == ["2027-04-28  2027-04-29     2          39.57%"]
+    expect recommended_rows("{command} --min-pairs 16") == ["none"]
+  })
+}
+
+test "--max-chance 100 recommends a chance shown as >99.99%, and not certain damage"
+    with scenarios {
+  with_tool(() => {
+    command = "{early_january} --max-chance 100"
+    write_file("crop.csv", "first_day,last_day,dry_days\n0,20,1\n")
+    write_file("rain.csv", one_january("0"))
+    expect recommended_rows(command) == ["2028-01-05  2028-01-07     3         >99.99%"]
+    write_rain([("2020-01-01", "0 ".repeat(31))])
+    expect recommended_rows(command) == ["none"]
+  })
+}
+
+test "a single date is a stretch, whatever --window is" with scenarios {
+  with_tool(() => {
+    command = "{inputs} --from 2027-04-29 --to 2027-04-30 --min-pairs 5 --max-chance 40"
+    expect recommended_rows("{command} --window {each(1, 2)}")
+      == ["2027-04-29  2027-04-29     1          39.57%"]
+  })
+}
+
+test "the heading's percent is rounded like a chance" with scenarios {
+  (percent, shown) = each(
+    ("0.000001", "<0.01%"),
+    ("12.344999", "12.34%"),
+    ("12.345", "12.35%"),
+    ("3e1", "30.00%"),
+    ("30.0000000", "30.00%"),
+    ("99.999999", ">99.99%"),
+    ("100", "100.00%"),
+  )
+  with_tool(() => {
+    ran = run_command("{late_april} --max-chance {percent}")
+    expect ran.stdout.contains("\nRecommended dates (chance at most {shown})\n")
+  })
+}
+
+test "--max-chance takes one number from 0 to 100, with at most six decimals" with scenarios {
+  wrong =
+    each("", "-0.000001", "100.000001", "0.0000001", "1e30", "nan", "30,5", "1 --max-chance 2")
+  with_tool(() => {
+    expect refusal("{late_april} --max-chance {wrong}").starts_with("dryspell: --max-chance ")
+  })
+}

@@ -7,6 +7,7 @@ import ./fraction { Fraction, is_less }
 import ./outlook { Outlook }
 import ./ratio { Ratio }
 import ./spell { Day, Odds }
+import ./stretch { MaxChance, Stretch }
 import ./transitions { Counts, Pair, Weather }
 import ./window { Recommendation, is_certain }
 import ./years { YearType }
@@ -102,6 +103,10 @@ pub fn Model.advise(self, dates: [Date], window_days: Int) -> Advice {
   }
 
   Advice { assessments, recommendation: window.recommend(trusted, window_days) }
+}
+
+pub fn Advice.stretches(self, max_chance: MaxChance) -> List<Stretch> {
+  stretch.find_all(@assessments.map(assessment => assessment.trusted_chance()), max_chance)
 }
 
 // Whichever chances an assessment gives are exact, whether or not its date is excluded.

@@ -6,6 +6,7 @@ import ./history { DateSummary, Tally, YearSummary }
 import ./outlook { Outlook }
 import ./planting { Assessment, Sample }
 import ./season { Season }
+import ./stretch { MaxChance, Stretch }
 import ./transitions { Counts }
 import ./window { Recommendation }
 import ./years { YearType, YearTypes }
@@ -102,6 +103,19 @@ pub fn past_in_window(season: Season, summaries: [YearSummary]) -> Text {
 
 fn tally_cells(tally: Tally) -> List<Text> {
   ["{tally.damaged}", "{tally.spared}", "{tally.unknown}"]
+}
+
+pub fn recommended_dates(dates: [time.Date], stretches: [Stretch], max_chance: MaxChance) -> Text {
+  heading = "Recommended dates (chance at most {stretch.as_fraction(max_chance).percent_text()})\n"
+  if stretches.is_empty() { return heading + "none\n" }
+
+  var rows: List<List<Text>> = [["from", "to", "days", "highest chance"]]
+  for each in stretches {
+    (first, last) = (dates[each.start], dates[each.end - 1])
+    rows.push(["{first}", "{last}", "{each.end - each.start}", each.worst.percent_text()])
+  }
+
+  heading + unicode.format_table(rows, [:left, :left, :right, :right])
 }
 
 pub fn recommendation(assessments: [Assessment], recommended: Recommendation, length: Int) -> Text {
