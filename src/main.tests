@@ -899,3 +899,268 @@ test "--max-chance takes one number from 0 to 100, with at most six decimals" wi
     expect refusal("{late_april} --max-chance {wrong}").starts_with("dryspell: --max-chance ")
   })
 }
+
+// Three seasons from December to February. Each month repeats its own cycle of amounts.
+fn three_summers() -> Text {
+  months = [
+    ("2020-12", 31, "5 5 0 0 5 0"),
+    ("2021-01", 31, "5 5 0 0 0 0 0"),
+    ("2021-02", 28, "5 5 0 0 5 0 0"),
+    ("2021-12", 31, "10 10 10 0 0 10 0"),
+    ("2022-01", 31, "10 10 0 0 0 0"),
+    ("2022-02", 28, "10 10 0 0"),
+    ("2022-12", 31, "20 20 0 20 20 0 0 20"),
+    ("2023-01", 31, "20 20 0 0 0"),
+    ("2023-02", 28, "20 20 20 0 0"),
+  ]
+
+  var text = "date,rain_mm\n"
+  for (month, days, cycle) in months {
+    amounts = cycle.words().list()
+    for at in 0..days {
+      text.add("{month}-{(at + 1).zero_pad(2)},{amounts[at % amounts.size]}\n")
+    }
+  }
+
+  text
+}
+
+fn with_summers(scene: fn()) {
+  with_tool(() => {
+    write_file("rain.csv", three_summers())
+    write_file("crop.csv", short_crop)
+    scene()
+  })
+}
+
+const summers = "--rain rain.csv --crop crop.csv --season 12-2 --min-pairs 1"
+
+test "--max-chance recommends more dates than the window has" with scenarios {
+  command = "{summers} --outlook 50/30/20 --from 2027-12-25 --to 2028-01-01"
+  with_summers(() => {
+    expect run_command("{command} --window 3 --max-chance 35") == CommandResult {
+      stdout: """
+        Years classed as dry: 2020/21
+        Years classed as normal: 2021/22
+        Years classed as wet: 2022/23
+
+        Chance of a damaging dry spell (outlook: 50.00% dry, 30.00% normal, 20.00% wet)
+        planting    if dry  if normal  if wet  chance
+        2027-12-25  16.67%     13.33%  15.33%  15.40%
+        2027-12-26  16.67%     13.33%  15.33%  15.40%
+        2027-12-27  21.85%     17.04%  17.80%  19.60%
+        2027-12-28  39.48%     29.07%  24.56%  33.37%
+        2027-12-29  50.32%     41.45%  33.20%  44.24%
+        2027-12-30  60.06%     51.27%  40.20%  53.45%
+        2027-12-31  66.95%     58.39%  45.37%  60.07%
+        2028-01-01  70.75%     63.51%  48.43%  64.11%
+
+        Recommended dates (chance at most 35.00%)
+        from        to          days  highest chance
+        2027-12-25  2027-12-28     4          33.37%
+
+        Safest 3-day window: 2027-12-25 to 2027-12-27 (highest chance 19.60%)
+
+        """,
+    }
+  })
+}
+
+test "stretches carry on into a new month, and stay within --from and --to" with scenarios {
+  command = "{summers} --outlook 50/30/20 --from 2027-12-26 --to 2028-02-03"
+  with_summers(() => {
+    expect run_command("{command} --max-chance 45") == CommandResult {
+      stdout: """
+        Years classed as dry: 2020/21
+        Years classed as normal: 2021/22
+        Years classed as wet: 2022/23
+
+        Chance of a damaging dry spell (outlook: 50.00% dry, 30.00% normal, 20.00% wet)
+        planting    if dry  if normal  if wet  chance
+        2027-12-26  16.67%     13.33%  15.33%  15.40%
+        2027-12-27  21.85%     17.04%  17.80%  19.60%
+        2027-12-28  39.48%     29.07%  24.56%  33.37%
+        2027-12-29  50.32%     41.45%  33.20%  44.24%
+        2027-12-30  60.06%     51.27%  40.20%  53.45%
+        2027-12-31  66.95%     58.39%  45.37%  60.07%
+        2028-01-01  70.75%     63.51%  48.43%  64.11%
+        2028-01-02  70.75%     63.51%  48.43%  64.11%
+        2028-01-03  70.75%     63.51%  48.43%  64.11%
+        2028-01-04  70.75%     63.51%  48.43%  64.11%
+        2028-01-05  70.75%     63.51%  48.43%  64.11%
+        2028-01-06  70.75%     63.51%  48.43%  64.11%
+        2028-01-07  70.75%     63.51%  48.43%  64.11%
+        2028-01-08  70.75%     63.51%  48.43%  64.11%
+        2028-01-09  70.75%     63.51%  48.43%  64.11%
+        2028-01-10  70.75%     63.51%  48.43%  64.11%
+        2028-01-11  70.75%     63.51%  48.43%  64.11%
+        2028-01-12  70.75%     63.51%  48.43%  64.11%
+        2028-01-13  70.75%     63.51%  48.43%  64.11%
+        2028-01-14  70.75%     63.51%  48.43%  64.11%
+        2028-01-15  70.75%     63.51%  48.43%  64.11%
+        2028-01-16  70.75%     63.51%  48.43%  64.11%
+        2028-01-17  70.75%     63.51%  48.43%  64.11%
+        2028-01-18  70.75%     63.51%  48.43%  64.11%
+        2028-01-19  70.75%     63.51%  48.43%  64.11%
+        2028-01-20  70.75%     63.51%  48.43%  64.11%
+        2028-01-21  70.75%     63.51%  48.43%  64.11%
+        2028-01-22  70.75%     63.51%  48.43%  64.11%
+        2028-01-23  70.75%     63.51%  48.43%  64.11%
+        2028-01-24  70.75%     63.51%  48.43%  64.11%
+        2028-01-25  70.75%     63.51%  48.43%  64.11%
+        2028-01-26  70.75%     63.51%  48.43%  64.11%
+        2028-01-27  67.39%     60.95%  46.67%  61.31%
+        2028-01-28  61.90%     56.55%  43.52%  56.62%
+        2028-01-29  57.89%     52.28%  38.02%  52.23%
+        2028-01-30  43.42%     42.12%  30.65%  40.48%
+        2028-01-31  36.84%     36.81%  25.94%  34.65%
+        2028-02-01  35.71%     34.72%  22.32%  32.74%
+        2028-02-02  35.71%     34.72%  22.32%  32.74%
+        2028-02-03  35.71%     34.72%  22.32%  32.74%
+
+        Recommended dates (chance at most 45.00%)
+        from        to          days  highest chance
+        2027-12-26  2027-12-29     4          44.24%
+        2028-01-30  2028-02-03     5          40.48%
+
+        Safest 10-day window: 2027-12-26 to 2028-01-04 (highest chance 64.11%)
+
+        """,
+    }
+  })
+}
+
+test "a chance equal to --max-chance is accepted" with scenarios {
+  command = "{summers} --outlook 0/1/0 --from 2028-01-30 --to 2028-02-02"
+  with_summers(() => {
+    write_file("crop.csv", "first_day,last_day,dry_days\n0,0,1\n")
+    expect run_command("{command} --window 2 --exact --max-chance 50") == CommandResult {
+      stdout: """
+        Years classed as dry: 2020/21
+        Years classed as normal: 2021/22
+        Years classed as wet: 2022/23
+
+        Chance of a damaging dry spell (outlook: 0.00% dry, 100.00% normal, 0.00% wet)
+        planting    if dry  if normal  if wet  chance
+        2028-01-30       -     64.52%       -  64.52%
+        2028-01-31       -     64.52%       -  64.52%
+        2028-02-01       -     50.00%       -  50.00%
+        2028-02-02       -     50.00%       -  50.00%
+
+        Exact chances
+        2028-01-30  20/31
+        2028-01-31  20/31
+        2028-02-01  1/2
+        2028-02-02  1/2
+
+        Recommended dates (chance at most 50.00%)
+        from        to          days  highest chance
+        2028-02-01  2028-02-02     2          50.00%
+
+        Safest 2-day window: 2028-02-01 to 2028-02-02 (highest chance 50.00%)
+
+        """,
+    }
+  })
+}
+
+test "a chance that only rounds to --max-chance isn't accepted" with scenarios {
+  command = "{summers} --outlook 50/30/20 --from 2027-12-26 --to 2027-12-31"
+  with_summers(() => {
+    expect run_command("{command} --window 2 --max-chance 33.37") == CommandResult {
+      stdout: """
+        Years classed as dry: 2020/21
+        Years classed as normal: 2021/22
+        Years classed as wet: 2022/23
+
+        Chance of a damaging dry spell (outlook: 50.00% dry, 30.00% normal, 20.00% wet)
+        planting    if dry  if normal  if wet  chance
+        2027-12-26  16.67%     13.33%  15.33%  15.40%
+        2027-12-27  21.85%     17.04%  17.80%  19.60%
+        2027-12-28  39.48%     29.07%  24.56%  33.37%
+        2027-12-29  50.32%     41.45%  33.20%  44.24%
+        2027-12-30  60.06%     51.27%  40.20%  53.45%
+        2027-12-31  66.95%     58.39%  45.37%  60.07%
+
+        Recommended dates (chance at most 33.37%)
+        from        to          days  highest chance
+        2027-12-26  2027-12-27     2          19.60%
+
+        Safest 2-day window: 2027-12-26 to 2027-12-27 (highest chance 19.60%)
+
+        """,
+    }
+  })
+}
+
+test "with no stretch, the line none takes the table's place" with scenarios {
+  command = "{summers} --outlook 50/30/20 --from 2027-12-26 --to 2027-12-28"
+  with_summers(() => {
+    expect run_command("{command} --max-chance 0") == CommandResult {
+      stdout: """
+        Years classed as dry: 2020/21
+        Years classed as normal: 2021/22
+        Years classed as wet: 2022/23
+
+        Chance of a damaging dry spell (outlook: 50.00% dry, 30.00% normal, 20.00% wet)
+        planting    if dry  if normal  if wet  chance
+        2027-12-26  16.67%     13.33%  15.33%  15.40%
+        2027-12-27  21.85%     17.04%  17.80%  19.60%
+        2027-12-28  39.48%     29.07%  24.56%  33.37%
+
+        Recommended dates (chance at most 0.00%)
+        none
+
+        Safest 3-day window: 2027-12-26 to 2027-12-28 (highest chance 33.37%)
+
+        """,
+    }
+  })
+}
+
+test "a stretch carries on into a new year, and its section follows the past years" with scenarios {
+  command = "{summers} --outlook 50/30/20 --from 2027-12-30 --to 2028-01-02"
+  with_summers(() => {
+    expect run_command("{command} --window 2 --history --max-chance 90") == CommandResult {
+      stdout: """
+        Years classed as dry: 2020/21
+        Years classed as normal: 2021/22
+        Years classed as wet: 2022/23
+
+        Chance of a damaging dry spell (outlook: 50.00% dry, 30.00% normal, 20.00% wet)
+        planting    if dry  if normal  if wet  chance
+        2027-12-30  60.06%     51.27%  40.20%  53.45%
+        2027-12-31  66.95%     58.39%  45.37%  60.07%
+        2028-01-01  70.75%     63.51%  48.43%  64.11%
+        2028-01-02  70.75%     63.51%  48.43%  64.11%
+
+        Past years by planting date
+        planting    damaged  spared  unknown  at least  at most
+        2027-12-30        0       3        0     0.00%    0.00%
+        2027-12-31        3       0        0   100.00%  100.00%
+        2028-01-01        3       0        0   100.00%  100.00%
+        2028-01-02        3       0        0   100.00%  100.00%
+
+        Past years in the safest window
+        year     type    damaged  spared  unknown  first damage
+        2020/21  dry           1       1        0    2021-01-05
+        2021/22  normal        1       1        0    2022-01-05
+        2022/23  wet           1       1        0    2023-01-05
+
+        Recommended dates (chance at most 90.00%)
+        from        to          days  highest chance
+        2027-12-30  2028-01-02     4          64.11%
+
+        Safest 2-day window: 2027-12-30 to 2027-12-31 (highest chance 60.07%)
+
+        """,
+    }
+  })
+}
+
+test "a --max-chance above 100, or with a % sign, is refused" with scenarios {
+  command = "{summers} --outlook 50/30/20 --from 2027-12-26 --to 2027-12-28"
+  with_summers(() => {
+    expect refusal("{command} --max-chance {each("100.01", "30%")}").contains("--max-chance")
+  })
+}
