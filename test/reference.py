@@ -13,11 +13,12 @@ from collections import Counter
 from datetime import date, timedelta
 from fractions import Fraction
 from functools import cache
-from itertools import zip_longest
+from itertools import groupby, zip_longest
 
 TYPES = ["dry", "normal", "wet"]
 WEATHER = {True: "dry", False: "wet"}
 VERDICTS = ["damaged", "spared", "unknown"]
+STRETCH_COUNTS = ["no stretch", "one stretch", "several stretches"]
 DEFAULTS = {"wet-mm": 1, "min-pairs": 20, "min-coverage": 80, "window": 10}
 
 
@@ -162,8 +163,22 @@ def history_parts(is_dry, periods, season, types, shares, dates, window, seen):
     return [by_date, by_year] if window else [by_date]
 
 
+def stretch_lines(dates, trusted, limit, seen):
+    chances = dict(zip(dates, trusted))
+
+    def is_recommended(day):
+        return chances[day] not in (None, 1) and chances[day] <= limit
+
+    stretches = [list(days) for is_kept, days in groupby(dates, is_recommended) if is_kept]
+    seen.add(STRETCH_COUNTS[min(len(stretches), 2)])
+    rows = [f"{s[0]} {s[-1]} {len(s)} {percent(max(map(chances.get, s)))}" for s in stretches]
+    table = ["from to days highest chance", *rows] if rows else ["none"]
+    return [f"Recommended dates (chance at most {percent(limit)})", *table]
+
+
 def expected(rain, periods, season, weights, dates, options, seen):
-    """Returns the exit code, the lines of each part of the output, and those that --history adds."""
+    """Returns the exit code, the lines of each part of the output, those that --history adds, and
+    each date's chance, which is None if the date is excluded."""
     types = classify(rain, options["min-coverage"], *season)
     is_dry = {day: amount < options["wet-mm"] for day, amount in rain.items()}
     counts = Counter(
@@ -213,7 +228,8 @@ def expected(rain, periods, season, weights, dates, options, seen):
 
     years = year_lines(types, {nearest_season(day, *season) for day in rain}, *season)
     history = history_parts(is_dry, periods, season, types, shares, dates, window, seen)
-    return 0 if hopeful else 1, [years, count_lines(counts), table, exact, [advice]], history
+    parts = [years, count_lines(counts), table, exact, [advice]]
+    return 0 if hopeful else 1, parts, history, trusted
 
 
 def check(seed, seen):
@@ -260,9 +276,16 @@ def check(seed, seen):
         --season {first_month}-{(first_month + month_count - 2) % 12 + 1}
         --outlook {"/".join(map(str, weights))} --from {dates[0]} --to {dates[-1]}
         {" ".join(f"--{name} {float(value):g}" for name, value in given.items())}"""
-    code, parts, history = expected(rain, periods, season, weights, dates, options, seen)
+    code, parts, history, trusted = expected(rain, periods, season, weights, dates, options, seen)
     compare(seed, arguments, code, parts)
     compare(seed, f"{arguments} --history", code, parts[:-1] + history + parts[-1:])
+
+    # The limits are in millionths of a percent: both ends, and the nearest two to a date's chance.
+    edge = rng.choice([chance for chance in trusted if chance is not None] or [0]) * 10**8
+    for limit in sorted({0, math.floor(edge), math.ceil(edge), 10**8}):
+        option = "--max-chance %d.%06d" % divmod(limit, 10**6)
+        added = stretch_lines(dates, trusted, Fraction(limit, 10**8), seen)
+        compare(seed, f"{arguments} {option}", code, parts[:-1] + [added] + parts[-1:])
 
 
 def compare(seed, arguments, code, parts):
@@ -279,5 +302,5 @@ def compare(seed, arguments, code, parts):
 seen = set()
 for seed in range(60):
     check(seed, seen)
-cases = {"unknown", "thin", "trusted", "all windows", "some windows", "certain"}
+cases = {"unknown", "thin", "trusted", "all windows", "some windows", "certain", *STRETCH_COUNTS}
 assert seen == cases | {f"replay {verdict}" for verdict in VERDICTS}, seen

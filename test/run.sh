@@ -8,6 +8,10 @@ sh "$examples/make-rain.sh" > rain.csv
   --from 2027-09-15 --to 2028-01-31 > out
 test "$(tail -n 1 out)" = "Safest 10-day window: 2027-10-01 to 2027-10-10 (highest chance 21.68%)"
 
+"$PROGRAM" --rain rain.csv --crop "$examples/maize.csv" --season 11-1 --outlook 45/35/20 \
+  --from 2027-08-30 --to 2027-12-31 --max-chance 30 > stretches
+grep -qx '2027-09-25  2027-10-31    37          29.26%' stretches
+
 # With 999 in its blank cells, the record is refused until --missing names that code.
 sed 's/,$/,999/' rain.csv > coded.csv
 code=0
@@ -40,3 +44,13 @@ test "$(grep -c '^2028-.*%$' out)" = 366
   --from 2028-01-01 --to 2028-12-31 --history > history
 test "$(sed -n '/^Past years by/,/^$/p' history | awk '$2 + $3 + $4 == 200' | wc -l)" -eq 366
 sed '/^Past years/,/^$/d' history | cmp - out
+
+# A century of dates has a stretch for each rainy season, with the first and the last cut short. The
+# rest of the report is the same as without --max-chance.
+printf 'first_day,last_day,dry_days\n0,9,7\n' > seedling.csv
+"$PROGRAM" --rain rain.csv --crop seedling.csv --season 10-3 --outlook 1/1/1 \
+  --from 2000-01-01 --to 2099-12-31 > out
+"$PROGRAM" --rain rain.csv --crop seedling.csv --season 10-3 --outlook 1/1/1 \
+  --from 2000-01-01 --to 2099-12-31 --max-chance 30 > stretches
+test "$(sed -n '/^Recommended dates/,/^$/p' stretches | grep -c '%$')" = 101
+sed '/^Recommended dates/,/^$/d' stretches | cmp - out
