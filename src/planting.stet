@@ -106,6 +106,34 @@ pub fn Model.advise(self, dates: [Date], window_days: Int) -> Advice {
 }
 
 pub fn Advice.stretches(self, max_chance: MaxChance) -> List<Stretch> {
+  // Nobody is told to plant on a date that's excluded, of certain damage or above the limit.
+  claim every each in result {
+    every at in each.start..each.end {
+      at < @assessments.size
+        and @assessments[at].shortage is none
+        and not is_certain(@assessments[at].chance)
+        and @assessments[at].chance is some(chance)
+        and stretch.is_within(chance, max_chance)
+    }
+  }
+
+  // Every other date is recommended.
+  claim every at, assessment in @assessments {
+    if assessment.shortage is none and stretch.should_recommend(assessment.chance, max_chance) {
+      stretch.covers(result, at)
+    }
+  }
+
+  // A stretch gives the chance of one of its own dates, and none of them has a higher one.
+  claim every each in result {
+    (any at in each.start..each.end { @assessments[at].chance == each.worst })
+      and every at in each.start..each.end {
+        @assessments[at].chance is some(chance) and not is_less(each.worst, chance)
+      }
+  }
+
+  claim stretch.are_apart(result)
+
   stretch.find_all(@assessments.map(assessment => assessment.trusted_chance()), max_chance)
 }
 

@@ -1,6 +1,8 @@
 // Finds the runs of planting dates whose risk is acceptable.
 import ./fraction { Fraction }
+import ./ratio
 import ./sheet
+import ./window { is_certain, is_worst }
 
 // It's a percent.
 pub type MaxChance = sheet.Number where 0 <= it <= 100
@@ -16,8 +18,26 @@ pub fn as_fraction(max_chance: MaxChance) -> Fraction {
 // Returns each whole run of acceptable dates, earliest first. A date that's excluded has none for
 // its chance.
 pub fn find_all(chances: [Fraction?], max_chance: MaxChance) -> List<Stretch> {
+  claim every at, chance in chances { covers(result, at) == should_recommend(chance, max_chance) }
+  claim every each in result {
+    is_worst(each.worst, chances, each.start, each.end - each.start)
+  }
+
+  claim are_apart(result)
+
   var stretches = List<Stretch>()
   for at in 0..chances.size {
+    // `stretches` is the answer for the dates before this one.
+    invariant every earlier in 0..at {
+      covers(stretches, earlier) == should_recommend(chances[earlier], max_chance)
+    }
+
+    invariant every each in stretches {
+      each.end <= at and is_worst(each.worst, chances, each.start, each.end - each.start)
+    }
+
+    invariant are_apart(stretches)
+
     chance = chances[at] else continue
     if not is_acceptable(chance, max_chance) { continue }
     if edit stretches.last() is some(last) and last.end == at {
@@ -33,5 +53,27 @@ pub fn find_all(chances: [Fraction?], max_chance: MaxChance) -> List<Stretch> {
 
 // Certain damage is never recommended, even at 100%.
 fn is_acceptable(chance: Fraction, max_chance: MaxChance) -> Bool {
+  claim result == should_recommend(chance, max_chance)
+
   not as_fraction(max_chance).is_below(chance) and chance.is_below(Fraction.of(1, 1))
+}
+
+pub spec fn should_recommend(chance: Fraction?, max_chance: MaxChance) -> Bool {
+  chance is some(known) and is_within(known, max_chance) and not is_certain(chance)
+}
+
+// A MaxChance's units are millionths of a percent.
+pub spec fn is_within(chance: Fraction, max_chance: MaxChance) -> Bool {
+  chance.value().is_at_most(ratio.of(max_chance.units, 100_000_000))
+}
+
+pub spec fn covers(stretches: [Stretch], at: Int) -> Bool {
+  any each in stretches { each.start <= at < each.end }
+}
+
+// They're in order, with at least one date between any two.
+pub spec fn are_apart(stretches: [Stretch]) -> Bool {
+  every later in 0..stretches.size {
+    every earlier in 0..later { stretches[earlier].end < stretches[later].start }
+  }
 }

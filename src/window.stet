@@ -60,7 +60,7 @@ spec fn is_allowed(chances: [Fraction?], start: Int, length: Int) -> Bool {
     and every at in start..start + length { chances[at] is not none }
 }
 
-spec fn is_worst(worst: Fraction, chances: [Fraction?], start: Int, length: Int) -> Bool {
+pub spec fn is_worst(worst: Fraction, chances: [Fraction?], start: Int, length: Int) -> Bool {
   is_allowed(chances, start, length)
     and (any at in start..start + length { chances[at] == worst })
     and every at in start..start + length {
