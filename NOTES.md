@@ -1,10 +1,7 @@
 # Notes
 
 ## Open questions about the spec
-- Should `--max-chance` recommend a date that's excluded for too little data, or at 100 a date of
-  certain damage? Its ticket asks for the dates whose chance is at most the percent, and names neither
-  rule 4 nor rule 5. So those rules are kept: such a date is in no stretch, and splits the dates
-  around it.
+None.
 
 ## Rules that must always hold
 1. A missing reading is never taken for a dry day, and the days on either side of it are never
@@ -24,7 +21,7 @@
 10. `--history` only adds its sections. The chances, the exclusions, the recommendation and the exit
     code are the same with it as without it.
 11. No date in a stretch has an exact chance above `--max-chance`. Every other date is in one, unless
-    rule 4 or 5 forbids it.
+    rule 4 or 5 forbids it. A date that they forbid ends a stretch.
 12. Stretches never overlap or touch, and each shows the highest chance of its own dates.
 13. `--max-chance` only adds its section. The rest of the report and the exit code are the same with it
     as without it.
