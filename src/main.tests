@@ -464,18 +464,21 @@ test "a replay may begin before the calendar does, or after it ends" with scenar
   })
 }
 
-// Each stretch has its first date, and an amount for each day. An underscore is a blank cell.
-fn write_rain(stretches: [(Str, Str)]) {
+// Each stretch has its first date, and an amount for each day. An underscore is a blank cell, and a
+// dash is a day with no row.
+fn rain_text(stretches: [(Str, Str)]) -> Text {
   var text = "date,rain_mm\n"
   for (first, amounts) in stretches {
     for at, amount in amounts.words().list() {
       date = Date.from_day_number(helpers.day(first).day_number() + at)
-      text.add("{date},{amount.replace("_", "")}\n")
+      if amount != "-" { text.add("{date},{amount.replace("_", "")}\n") }
     }
   }
 
-  write_file("rain.csv", text)
+  text
 }
+
+fn write_rain(stretches: [(Str, Str)]) { write_file("rain.csv", rain_text(stretches)) }
 
 fn run_history(periods: Str, options: Str) -> CommandResult {
   write_file("crop.csv", "first_day,last_day,dry_days\n{periods}\n")
@@ -1162,5 +1165,55 @@ test "a --max-chance above 100, or with a % sign, is refused" with scenarios {
   command = "{summers} --outlook 50/30/20 --from 2027-12-26 --to 2027-12-28"
   with_summers(() => {
     expect refusal("{command} --max-chance {each("100.01", "30%")}").contains("--max-chance")
+  })
+}
+
+const january_2020 = "0.0 0.0 5.5 12.5 0.0 0.0 0.0 3.5 0.0 8.5 20.5 4.5 0.0 0.0 _ 0.0 6.5 0.0 0.0"
+  + " 9.5 2.5 0.0 0.0 0.0 0.0 14.5 7.5 0.0 1.5 0.0 0.0"
+
+const two_period_crop = "first_day,last_day,dry_days\n0,5,4\n6,9,3\n"
+
+// Its Decembers have 20 readings, no zero and 20 missing days, if Christmas Eve is one of those.
+fn run_with_rainy_decembers(christmas_eve: Str) -> CommandResult {
+  write_rain([
+    ("2019-12-23", "3.0 {christmas_eve} 5.0 - 0.4 _ 9.0 - 4.0"),
+    ("2020-01-01", january_2020),
+    ("2020-12-01", "_ 6.0 - 8.0 _ 3.0 - 5.0 _ 7.0 - 9.0 _ 4.0 - 6.0 _ 8.0 - 3.0 _ 5.0 - 7.0"),
+    ("2020-12-25", "_ 9.0 - 4.0 _ 6.0"),
+    ("2021-01-01", "4.0 0.0 0.0 18.0 22.0 0.0 3.0 0.0 0.0 0.0 11.0 9.0 0.0 6.0 0.0 0.0 30.0 2.0"),
+    ("2021-01-19", "0.0 5.0 0.0 0.0 8.0 13.0 0.0 0.0 0.0 7.0 16.0 0.0 2.0"),
+  ])
+  write_file("crop.csv", two_period_crop)
+  run_command(early_january.replace("0/1/0", "1/0/1"))
+}
+
+test "a record whose observer wrote down only the rainy days is refused" with scenarios {
+  with_tool(() => {
+    expect run_with_rainy_decembers("_") == CommandResult {
+      exit_code: 2,
+      stderr: "dryspell: rain.csv: December has many missing days and no reading of 0:"
+        + " days without rain have to be written as 0\n",
+    }
+  })
+}
+
+test "a month with no zero is trusted if it has only 19 missing days" with scenarios {
+  with_tool(() => {
+    expect run_with_rainy_decembers("6.0") == CommandResult {
+      stdout: """
+        Years classed as dry: 2020
+        Years classed as normal: none
+        Years classed as wet: 2021
+
+        Chance of a damaging dry spell (outlook: 50.00% dry, 0.00% normal, 50.00% wet)
+        planting    if dry  if normal  if wet  chance
+        2028-01-05  52.72%          -  33.67%  43.19%
+        2028-01-06  52.72%          -  33.67%  43.19%
+        2028-01-07  52.72%          -  33.67%  43.19%
+
+        Safest 2-day window: 2028-01-05 to 2028-01-06 (highest chance 43.19%)
+
+        """,
+    }
   })
 }
