@@ -1,3 +1,4 @@
+import random
 import ./helpers { day }
 
 fn listed(text: Str, codes: [Text] = [], max_mm: Millimeters = 10_000) -> Text {
@@ -94,4 +95,80 @@ test "a code matches a whole cell, and no amount that's only like it" {
 
 test "a code that isn't a number doesn't let other words through" {
   expect listed("date,rain_mm\n2020-01-01,trace\n", ["falha"]).starts_with("line 2: rain_mm has to")
+}
+
+// The month for which a record is refused, if any. A row is a date and its cell.
+fn refused_month(rows: [(Date, Text)]) -> Text? {
+  lines = rows.map(((date, cell)) => "{date},{cell}\n")
+  _ = parse("date,rain_mm\n{lines.join("")}", ["999"], max_mm: 700) catch mistake {
+    expect mistake.message.ends_with("days without rain have to be written as 0")
+    return mistake.message.cut(' ').0
+  }
+
+  none
+}
+
+// Two years, in which each month has close to 20 readings or close to 20 missing days.
+fn draw_record(edit rng: random.Rng) -> List<(Date, Text)> {
+  start = day("2019-01-01").day_number() + rng.below(366)
+  dates = List.filled_by(730, at => Date.from_day_number(start + at))
+  var rows = List<(Date, Text)>()
+  for month in 1..=12 {
+    var days = dates.filter(date => date.month == month)
+    rng.shuffle(edit days)
+    edge = 19 + rng.below(3)
+    reading_count = if rng.below(2) == 0 { edge } else { days.size - edge }
+    least = ["0", "0.0", "-0", "0", "0", "0", "0.000001"][rng.below(7)]
+    for at, date in days {
+      if at < reading_count {
+        rows.push((date, if at == 0 { least } else { "8" }))
+      } else if rng.below(4) > 0 {
+        rows.push((date, ["", "NA", "999"][rng.below(3)]))
+      }
+    }
+  }
+
+  rng.shuffle(edit rows)
+  rows
+}
+
+test "a record is refused just when a month has 20 readings, no zero and 20 missing days" (
+  seed: u64,
+) {
+  var rng = random.new(seed)
+  rows = draw_record(edit rng)
+  var amounts = Map<Date, F64>()
+  for (date, cell) in rows {
+    if cell != "999" and cell.to_float() is some(amount) { amounts[date] = amount }
+  }
+
+  dates = amounts.keys().sorted()
+  var readings = [0; 12], zeros = [0; 12], gaps = [0; 12]
+  for date in dates[0].through(dates[dates.size - 1]) {
+    if amounts.has(date) { readings[date.month - 1] += 1 } else { gaps[date.month - 1] += 1 }
+    if amounts.get(date) == 0.0 { zeros[date.month - 1] += 1 }
+  }
+
+  for at, name in time.month_names {
+    if readings[at] >= 20 and zeros[at] == 0 and gaps[at] >= 20 {
+      expect refused_month(rows) == name
+      return
+    }
+  }
+
+  expect refused_month(rows) is none
+}
+
+fn rows_of(first: Str, last: Str, cell: Str) -> List<(Date, Text)> {
+  day(first).through(day(last)).map(date => (date, Text(cell)))
+}
+
+test "only the missing days between the first and the last reading count against a month" {
+  // These have 19 missing days between them, one of which is a leap day.
+  wet = rows_of("2020-02-05", "2020-02-20", "8") + rows_of("2021-02-11", "2021-02-20", "8")
+  blanks = rows_of("2019-02-01", "2020-02-04", "") + rows_of("2021-02-21", "2022-02-28", "999")
+  expect refused_month(wet + blanks) is none
+  expect refused_month(wet + rows_of("2020-02-04", "2020-02-04", "8")) is none
+  date = each("2020-02-03", "2021-02-22", "2020-01-31", "2021-03-01")
+  expect refused_month(wet + rows_of(date, date, "8")) == "February"
 }

@@ -22,6 +22,18 @@ STRETCH_COUNTS = ["no stretch", "one stretch", "several stretches"]
 DEFAULTS = {"wet-mm": 1, "min-pairs": 20, "min-coverage": 80, "window": 10}
 
 
+def month_without_zeros(rain):
+    """Returns the name of the first month for which the record is refused, or None."""
+    first, last = min(rain), max(rain)
+    days = [first + timedelta(n) for n in range((last - first).days + 1)]
+    for month in range(1, 13):
+        amounts = [rain.get(day) for day in days if day.month == month]
+        missing = amounts.count(None)
+        if len(amounts) - missing >= 20 and 0 not in amounts and missing >= 20:
+            return calendar.month_name[month]
+    return None
+
+
 def classify(rain, min_coverage, first_month, month_count):
     """Returns each classed year's type, by the year in which its season starts."""
     totals = {}
@@ -232,7 +244,7 @@ def expected(rain, periods, season, weights, dates, options, seen):
     return 0 if hopeful else 1, parts, history, trusted
 
 
-def check(seed, seen):
+def check(seed, seen, months_without_zeros=0):
     rng = random.Random(seed)
     choices = {
         "wet-mm": Fraction(rng.choice(["0.2", "2", "5"])),
@@ -253,6 +265,8 @@ def check(seed, seen):
         for day in days
         if rng.random() >= gaps
     }
+    for month in rng.sample(range(1, 13), months_without_zeros):
+        rain = {day: amount for day, amount in rain.items() if amount or day.month != month}
     rows = [
         f"{day},{float(rain[day]) if day in rain else rng.choice(['', 'NA', '999.0', '-9999'])}\n"
         for day in days
@@ -276,6 +290,13 @@ def check(seed, seen):
         --season {first_month}-{(first_month + month_count - 2) % 12 + 1}
         --outlook {"/".join(map(str, weights))} --from {dates[0]} --to {dates[-1]}
         {" ".join(f"--{name} {float(value):g}" for name, value in given.items())}"""
+    if month := month_without_zeros(rain):
+        ran = run(arguments)
+        assert (ran.returncode, ran.stdout) == (2, ""), f"seed {seed}: {month} wasn't refused"
+        assert ran.stderr.startswith(f"dryspell: rain.csv: {month} "), f"seed {seed}: {ran.stderr}"
+        seen.add("unwritten zeros")
+        return
+
     code, parts, history, trusted = expected(rain, periods, season, weights, dates, options, seen)
     compare(seed, arguments, code, parts)
     compare(seed, f"{arguments} --history", code, parts[:-1] + history + parts[-1:])
@@ -288,8 +309,12 @@ def check(seed, seen):
         compare(seed, f"{arguments} {option}", code, parts[:-1] + [added] + parts[-1:])
 
 
+def run(arguments):
+    return subprocess.run([os.environ["PROGRAM"], *arguments.split()], capture_output=True, text=True)
+
+
 def compare(seed, arguments, code, parts):
-    ran = subprocess.run([os.environ["PROGRAM"], *arguments.split()], capture_output=True, text=True)
+    ran = run(arguments)
 
     # The tests in src/ check how the columns are spaced.
     printed = [" ".join(line.split()) for line in ran.stdout.splitlines()]
@@ -302,5 +327,7 @@ def compare(seed, arguments, code, parts):
 seen = set()
 for seed in range(60):
     check(seed, seen)
+for seed in range(60, 80):
+    check(seed, seen, months_without_zeros=2)
 cases = {"unknown", "thin", "trusted", "all windows", "some windows", "certain", *STRETCH_COUNTS}
-assert seen == cases | {f"replay {verdict}" for verdict in VERDICTS}, seen
+assert seen == cases | {"unwritten zeros"} | {f"replay {verdict}" for verdict in VERDICTS}, seen
