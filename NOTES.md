@@ -25,6 +25,9 @@ None.
 12. Stretches never overlap or touch, and each shows the highest chance of its own dates.
 13. `--max-chance` only adds its section. The rest of the report and the exit code are the same with it
     as without it.
+14. A record is refused for unwritten zeros just when some calendar month, over all the years, has 20
+    or more readings, none of exactly 0, and 20 or more missing days between the record's first and
+    last readings.
 
 ## Other rules
 - A spell may begin before its sensitive period, though not before planting.
@@ -53,6 +56,8 @@ None.
   decimals, and a period whose spell can't fit after planting are all refused.
 - An amount above `--max-mm` is refused even in a year that would be left out for gaps. The message
   names the file and the line, and mentions `--max-mm` and `--missing`.
+- Every month is checked for unwritten zeros, in the season or not, and left out for gaps or not.
+  The message names the file and the first such month from January.
 - A `--missing` code matches by value, so 999 finds 999.0. One beyond about 9 million million, or with
   more than six decimals, has to be written just as it is in the file.
 - Below the header, a row whose cells are all empty or spaces is skipped, however many cells it has.

@@ -1,5 +1,5 @@
 // Reads the daily record of a rain gauge.
-import time { Date }
+import time { Date, Month }
 import ./sheet { Mistake, mistake_on }
 
 pub type Millimeters = sheet.Number where it >= 0
@@ -9,10 +9,17 @@ pub type Readings = Map<Date, Millimeters>
 
 const missing_words: List<Text> = ["", "na", "nan", "null"]
 
+// A month with no zero is refused once it has this many readings, and this many missing days.
+const telling_days = 20
+
 // `missing_codes` are this gauge's own marks for a missing reading, such as -9999.
 pub fn parse(text: Str, missing_codes: [Text], max_mm: Millimeters) -> Readings {
   claim if succeeds {
     every _, rain in result { rain <= max_mm }
+  }
+
+  claim if succeeds {
+    every month: Month { not lacks_zeros(result, month) }
   }
 
   var readings = Readings(), lines = Map<Date, Int>()
@@ -28,7 +35,31 @@ pub fn parse(text: Str, missing_codes: [Text], max_mm: Millimeters) -> Readings 
   })
 
   if readings.is_empty() { fail Mistake { message: "there are no readings" } }
+  for month in 1..=12 {
+    if lacks_zeros(readings, month) {
+      fail Mistake {
+        message: "{time.month_names[month - 1]} has many missing days and no reading of 0:"
+          + " days without rain have to be written as 0",
+      }
+    }
+  }
+
   readings
+}
+
+// Whether it looks as if only the rainy days were written down, in this month of every year. It
+// would then be taken to rain daily.
+fn lacks_zeros(readings: Readings, month: Month) -> Bool {
+  not readings.any((date, rain) => date.month == month and rain == 0)
+    and readings.count((date, _) => date.month == month) >= telling_days
+    and missing_days(readings, month) >= telling_days
+}
+
+// Only the days between the record's first and last readings count.
+fn missing_days(readings: Readings, month: Month) -> Int {
+  dates = readings.keys()
+  (some(first), some(last)) = (dates.min(), dates.max()) else return 0
+  first.through(last).count(date => date.month == month and not readings.has(date))
 }
 
 // It's none if the reading is missing.

@@ -68,6 +68,14 @@ test "a record reads back as just the readings that were written" (
   (separator, point) = if is_brazilian { (";", ",") } else { (",", ".") }
   var lines: List<Text> = ["2020-02-24{separator}0"]
   var expected = Map.of_pairs([(day("2020-02-24"), 0)])
+
+  // With a zero in each month, no record is refused for having none.
+  for month in 1..=12 {
+    date = day("2019-{month.zero_pad(2)}-01")
+    lines.push("{date}{separator}0")
+    expected[date] = 0
+  }
+
   for at, row in rows {
     date = day("2020-02-25").plus_days(at) else panic("there are few rows")
     cell: Text = match row {

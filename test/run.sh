@@ -23,6 +23,15 @@ grep -q '^dryspell: coded.csv: line [0-9]*: .*--max-mm.*--missing' err
 "$PROGRAM" --rain coded.csv --crop "$examples/maize.csv" --season 11-1 --outlook 45/35/20 \
   --from 2027-09-15 --to 2028-01-31 --missing 999 | cmp - out
 
+# The record is refused if its zeros were left blank outside the season.
+sed -E '/-(11|12|01)-..,/!s/,0\.0$/,/' rain.csv > rainy.csv
+code=0
+"$PROGRAM" --rain rainy.csv --crop "$examples/maize.csv" --season 11-1 --outlook 45/35/20 \
+  --from 2027-09-15 --to 2028-01-31 > refused 2> err || code=$?
+test "$code" = 2
+test ! -s refused
+grep -q '^dryspell: rainy.csv: February .*days without rain have to be written as 0$' err
+
 # A report that couldn't be written isn't taken for a recommendation.
 if [ -c /dev/full ]; then
   code=0
