@@ -1217,3 +1217,45 @@ test "a month with no zero is trusted if it has only 19 missing days" with scena
     }
   })
 }
+
+fn run_january(rain: Str, crop_text: Str, options: Str = "") -> CommandResult {
+  write_file("rain.csv", rain)
+  write_file("crop.csv", crop_text)
+  run_command("{early_january} {options}")
+}
+
+fn plain_january() -> Text { rain_text([("2020-01-01", january_2020)]) }
+
+fn gapless_january() -> Text { plain_january().replace("15,\n", "15,0.0\n") }
+
+fn brazilian(text: Str) -> Text { text.replace(",", ";").replace(".", ",") }
+
+// Adds a last column to a file of semicolons.
+fn with_column(text: Str, name: Str, cell: Str) -> Text {
+  rows = text.lines()
+  "{rows[0]};{name}\n" + rows[1..].map(row => "{row};{cell}\n").join("")
+}
+
+test "an unused column's name may have commas, in either file" with scenarios {
+  (separator, quote) = (each(";", "\t"), each("", `"`))
+  name = "{quote}status (real, estimado, duvidoso, acumulado){quote}"
+  rain = with_column(brazilian(gapless_january()), name, "real")
+  crop_text = with_column(brazilian(two_period_crop), name, "a, b, c, d")
+  with_tool(() => {
+    expect run_january(rain.replace(";", separator), two_period_crop) == january_report("59.61%")
+    expect run_january(plain_january(), crop_text.replace(";", separator))
+      == january_report("51.66%")
+  })
+}
+
+test "early rows with an extra cell are blamed, and not the header" with scenarios {
+  rain = brazilian(gapless_january())
+    .replace("04;12,5", "04;12,5;estimado")
+    .replace("05;0,0", "05;0,0;estimado")
+  with_tool(() => {
+    expect run_january(rain, two_period_crop) == CommandResult {
+      exit_code: 2,
+      stderr: "dryspell: rain.csv: line 5: a row has a different number of cells than the header\n",
+    }
+  })
+}
