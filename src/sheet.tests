@@ -1,3 +1,5 @@
+import random
+
 fn listed(text: Str) -> Text {
   var rows = List<Text>()
   each_row(text, ["a", "b"], (line, cells) => rows.push("{line}:{cells.join("/")}")) catch mistake {
@@ -27,4 +29,75 @@ test "a row with anything in it is read, even if that's in an unused column" {
 
 test "a row of separators above the header isn't skipped" {
   expect listed(",\na,b\n1,2\n") == "the first row has no column named a"
+}
+
+// Text that's full of separators, with at most the first of the two needed names between them.
+fn draw_text(edit rng: random.Rng) -> Text {
+  pieces = [",", ",", ",", ";", "\t", "|", " ", "1", "a", "\"", "\n"]
+  var text = "x"
+  for _ in 0..rng.below(12) { text.add(pieces[rng.below(pieces.size)]) }
+  text + "x"
+}
+
+fn written_row(cells: [Text], separator: Str, quotes_all: Bool) -> Text {
+  written = cells.map(cell => {
+    needs_quotes = cell.contains(separator) or cell.contains("\"") or cell.contains("\n")
+    if quotes_all or needs_quotes { "\"{cell.replace("\"", "\"\"")}\"" } else { cell }
+  })
+
+  written.join(separator) + "\n"
+}
+
+test "a file is read by the separator that names its columns, whatever else it holds" (seed: u64) {
+  (separator, quotes_all) = (each(",", ";", "\t", "|"), each(false, true))
+  var rng = random.new(seed), names: List<Text> = ["a", " B"]
+  for other in 0..rng.below(3) { names.push("{draw_text(edit rng)}{other}") }
+  rng.shuffle(edit names)
+  var text = written_row(names, separator, quotes_all)
+  var rows = List<Text>(), wrong_lines = List<Int>()
+  has_wrong_rows = rng.below(2) == 0
+  for row in 0..rng.below(25) {
+    line = text.count("\n") + 1
+    var cells = List<Text>()
+    for name in names {
+      cells.push(
+        if name == "a" { "{row}" } else if name == " B" { "0,5" } else { draw_text(edit rng) }
+      )
+    }
+
+    if has_wrong_rows and rng.below(3) == 0 {
+      if rng.below(2) == 0 { cells.push("x") } else { _ = cells.pop() }
+      wrong_lines.push(line)
+    }
+
+    text.add(written_row(cells, separator, quotes_all))
+    rows.push("{line}:{row}/0,5")
+  }
+
+  expect listed(text) == match wrong_lines.first() {
+    some(line) => "line {line}: a row has a different number of cells than the header"
+    none => rows.join(" ")
+  }
+}
+
+test "a wrong first row is blamed for its own mistake" {
+  (header, message) = each(
+    ("a_c_x (1, 2, 3, 4)", "the first row has no column named b"),
+    ("c_b_x (1, 2, 3, 4)", "the first row has no column named a"),
+    (`"c"_"d"_"x (1, 2, 3, 4)"`, "the first row has no column named a"),
+    ("a_b_x (1, 2, 3, 4)_A", "line 1: {csv.ErrorKind.duplicate_column.message()}"),
+    (`a_b_x (1,"2",3,4)`, "line 1: an unquoted cell contains a quote"),
+    (`"a"_"b"_"x" (1, 2, 3, 4)`, "line 1: there's text after a cell's closing quote"),
+  )
+  text = "{header}\n{"1_0,5_x\n".repeat(each(0, 25))}"
+  expect listed(text.replace("_", each(";", "\t", "|"))) == message
+}
+
+test "if two separators name the columns, the rows decide between them" {
+  expect listed("a,b,x;a;b\n1,2,3\n4,5,6\n") == "2:1/2 3:4/5"
+  expect listed("a,b,x;a;b\n1;2;3\n4;5;6\n") == "2:2/3 3:5/6"
+}
+
+test "a separator inside a quoted name doesn't name a column" {
+  expect listed(`"x;a;b;y",a,b` + "\n1;2;3;4;5,6,7\n") == "2:6/7"
 }
