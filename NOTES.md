@@ -28,6 +28,8 @@ None.
 14. A record is refused for unwritten zeros just when some calendar month, over all the years, has 20
     or more readings, none of exactly 0, and 20 or more missing days between the record's first and
     last readings.
+15. If a file's first row names the needed columns under just one of the four separators, the file is
+    read by that one, whatever its other columns and rows hold.
 
 ## Other rules
 - A spell may begin before its sensitive period, though not before planting.
@@ -62,6 +64,8 @@ None.
   more than six decimals, has to be written just as it is in the file.
 - Below the header, a row whose cells are all empty or spaces is skipped, however many cells it has.
   A tab counts as a space, as it does around a value. Messages give the file's true line numbers.
+- If several separators name the needed columns, the shape of the first 20 rows decides between them.
+  If none does, the mistake is reported under the one that names the most.
 - Two columns with one name are refused, even unused ones.
 - A date with slashes is read with the day first.
 - Only `--missing` may be given more than once. Each names one code, so `999,9` is one number.

@@ -8,9 +8,9 @@ pub data Mistake { message: Text }
 // A row whose cells are all blank is skipped, however many it has.
 pub fn each_row(text: Str, columns: [Str], handle: fn(Int, [Text]) fails Mistake) {
   {
-    separator = guess_separator(text)
+    separator = choose_separator(text, columns)
     var header = csv.named_reader(text, separator)
-    header.rename_columns(name => name.trim().lower_ascii())
+    header.rename_columns(name => column_name(name))
     positions = columns.map(column => {
       header.names.find_where(name => name == column)
         else fail Mistake { message: "the first row has no column named {column}" }
@@ -31,6 +31,35 @@ pub fn each_row(text: Str, columns: [Str], handle: fn(Int, [Text]) fails Mistake
     fail mistake_on(e.line, "{e.kind.message()}")
   }
 }
+
+fn column_name(cell: Str) -> Text { cell.trim().lower_ascii() }
+
+const separators: List<csv.Separator> = [',', ';', '\t', '|']
+
+// The separator under which the first row names the most of the columns, so that one which is
+// reported as absent really is. The other rows only break a tie.
+fn choose_separator(text: Str, columns: [Str]) -> csv.Separator {
+  guess = guess_separator(text)
+  separators.max_by(separator => {
+    (cells, is_well_formed) = first_row(text, separator)
+    named = columns.count(column => cells.any(cell => column_name(cell) == column))
+    (named, is_well_formed, separator == guess)
+  }) else panic("there are separators")
+}
+
+// The row's cells, and whether it's well formed. If it isn't, its first line is just cut at each
+// separator, so that a stray quote in one name doesn't hide the others.
+fn first_row(text: Str, separator: csv.Separator) -> (List<Text>, Bool) {
+  var reader = csv.reader(text, separator)
+  _ = reader.next() catch _ {
+    (line, _) = text.trim_prefix(byte_order_mark).trim_start().cut('\n')
+    return (line.split(separator).map(cell => cell.replace("\"", "")), false)
+  }
+
+  (reader.row, true)
+}
+
+const byte_order_mark = "\u{feff}"
 
 const blank_row_chars = ascii_set(" \t,;|\"")
 
