@@ -1259,3 +1259,27 @@ test "early rows with an extra cell are blamed, and not the header" with scenari
     }
   })
 }
+
+const ditto_problem = "a ditto mark (\") joins this row to the next: write the value out in full"
+
+test "ditto marks are refused in either file, and don't lose a row" with scenarios {
+  crop_text = "crop,stage,first_day,last_day,dry_days\nbeans,emergence,0,5,4\n"
+    + "\",flowering,6,9,3\n\",filling,10,12,5\n"
+  rain = with_column(brazilian(plain_january()), "observer", "Ana")
+    .replace("06;0,0;Ana", "06;0,0;\"")
+    .replace("07;0,0;Ana", "07;0,0;\"")
+  with_tool(() => {
+    expect run_january(plain_january(), crop_text)
+      == CommandResult { exit_code: 2, stderr: "dryspell: crop.csv: line 3: {ditto_problem}\n" }
+    expect run_january(rain, two_period_crop)
+      == CommandResult { exit_code: 2, stderr: "dryspell: rain.csv: line 7: {ditto_problem}\n" }
+  })
+}
+
+test "a note may have several lines, or begin with the separator" with scenarios {
+  crop_text = "stage,first_day,last_day,dry_days,note\n"
+    + "emergence,0,5,4,\"sandy soil,\nshallow roots\"\nflowering,6,9,3,\", see above\"\n"
+  with_tool(() => {
+    expect run_january(plain_january(), crop_text) == january_report("51.66%")
+  })
+}
