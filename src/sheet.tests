@@ -101,3 +101,67 @@ test "if two separators name the columns, the rows decide between them" {
 test "a separator inside a quoted name doesn't name a column" {
   expect listed(`"x;a;b;y",a,b` + "\n1;2;3;4;5,6,7\n") == "2:6/7"
 }
+
+// The line of the row that's refused for a ditto mark, if any.
+fn ditto_line(text: Str) -> Int? {
+  (place, some(problem)) = listed(text).cut_text(": ") else return none
+  if problem.contains("ditto") { place.trim_prefix("line ").to_int() } else { none }
+}
+
+test "wherever ditto marks are typed, no row is lost" (seed: u64) {
+  (separator, ending) = (each(",", ";", "\t", "|"), each("\n", "\r\n"))
+  var rng = random.new(seed), text = "x_a_b_y\n", first_mark: Int? = none
+  row_count = 2 + rng.below(5)
+  for row in 0..row_count {
+    var cells: List<Text> = [["x", "\"two\nlines\"", `"_"""`][rng.below(3)], "{row}", "5", "y"]
+
+    // The last row has none, so that each mark has another line below it.
+    if row < row_count - 1 and rng.below(2) == 0 {
+      cells[rng.below(4)] = "\"" + " ".repeat(rng.below(3))
+      if first_mark is none { first_mark = text.count("\n") + 1 }
+    }
+
+    text.add("{cells.join("_")}\n")
+  }
+
+  file = text.replace("_", separator).replace("\n", ending)
+  expect ditto_line(file) == first_mark
+  if first_mark is none { expect listed(file).words().count() == row_count }
+}
+
+test "a quoted cell is refused just when it has several lines and begins as a ditto mark does" {
+  (separator, ending) = (each(",", ";", "\t"), each("\n", "\r\n"))
+  (start, is_like_ditto) = each(
+    ("_", true),
+    ("\n", true),
+    ("  _", true),
+    (" \t\n", true),
+    (`_""`, true),
+    ("x_", false),
+    ("|", false),
+    (`""_`, false),
+    (` ""`, false),
+  )
+  cell = start + each("", "x", "x\nx", "\n")
+  text = "a_b_note\n1_2_\"{cell}\"\n".replace("_", separator).replace("\n", ending)
+  if is_like_ditto and cell.contains("\n") {
+    expect ditto_line(text) == 2
+  } else {
+    expect listed(text) == "2:1/2"
+  }
+}
+
+test "ditto marks are refused in the first row, and in one that would be skipped as blank" {
+  expect ditto_line("{each("", "\u{feff}")}\";a;b\n\";1;2\n") == 1
+  expect ditto_line("a;b;\"\n1;2;\"\n3;4;x\n") == 1
+  expect ditto_line("a;b\n\n\"\n\"\n1;2\n") == 3
+}
+
+test "a mistake above a ditto mark is reported first" {
+  (row, problem) = each(
+    ("1,2", "a row has a different number of cells than the header"),
+    (`1,2,5",`, "an unquoted cell contains a quote"),
+    (`1,2,"x"y`, "there's text after a cell's closing quote"),
+  )
+  expect listed("a,b,x\n{row}\n3,4,\"\n5,6,\"\n") == "line 2: {problem}"
+}
