@@ -66,6 +66,8 @@ None.
   A tab counts as a space, as it does around a value. Messages give the file's true line numbers.
 - If several separators name the needed columns, the shape of the first 20 rows decides between them.
   If none does, the mistake is reported under the one that names the most.
+- A ditto mark is refused in the header too, in a row that's otherwise blank, and when no later quote
+  closes it. A tab after it counts as a space. The message names the line where its row begins.
 - Two columns with one name are refused, even unused ones.
 - A date with slashes is read with the day first.
 - Only `--missing` may be given more than once. Each names one code, so `999,9` is one number.
