@@ -1283,3 +1283,15 @@ test "a note may have several lines, or begin with the separator" with scenarios
     expect run_january(plain_january(), crop_text) == january_report("51.66%")
   })
 }
+
+test "a --missing code that matches no cell gets a warning, and the report is the same"
+    with scenarios {
+  rain = plain_january().replace("15,\n", "15,999\n")
+  with_tool(() => {
+    expect run_january(rain, two_period_crop, "--missing 999 --missing 99.9,-9999")
+      == CommandResult {
+        ..january_report("51.66%"),
+        stderr: "dryspell: warning: --missing \"99.9,-9999\" matches no cell\n",
+      }
+  })
+}
