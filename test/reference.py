@@ -298,22 +298,25 @@ def check(seed, seen, months_without_zeros=0):
         return
 
     code, parts, history, trusted = expected(rain, periods, season, weights, dates, options, seen)
-    compare(seed, arguments, code, parts)
-    compare(seed, f"{arguments} --history", code, parts[:-1] + history + parts[-1:])
+    cells = {row.strip().split(",")[1] for row in rows}
+    unmatched = [name for name, cell in [("999", "999.0"), ("-9999", "-9999")] if cell not in cells]
+    seen.add("warning" if unmatched else "no warning")
+    compare(seed, arguments, code, parts, unmatched)
+    compare(seed, f"{arguments} --history", code, parts[:-1] + history + parts[-1:], unmatched)
 
     # The limits are in millionths of a percent: both ends, and the nearest two to a date's chance.
     edge = rng.choice([chance for chance in trusted if chance is not None] or [0]) * 10**8
     for limit in sorted({0, math.floor(edge), math.ceil(edge), 10**8}):
         option = "--max-chance %d.%06d" % divmod(limit, 10**6)
         added = stretch_lines(dates, trusted, Fraction(limit, 10**8), seen)
-        compare(seed, f"{arguments} {option}", code, parts[:-1] + [added] + parts[-1:])
+        compare(seed, f"{arguments} {option}", code, parts[:-1] + [added] + parts[-1:], unmatched)
 
 
 def run(arguments):
     return subprocess.run([os.environ["PROGRAM"], *arguments.split()], capture_output=True, text=True)
 
 
-def compare(seed, arguments, code, parts):
+def compare(seed, arguments, code, parts, unmatched):
     ran = run(arguments)
 
     # The tests in src/ check how the columns are spaced.
@@ -322,6 +325,8 @@ def compare(seed, arguments, code, parts):
     assert ran.returncode == code, f"seed {seed}: it exited with {ran.returncode}. {ran.stderr}"
     for got, wanted in zip_longest(printed, lines):
         assert got == wanted, f"seed {seed}: it printed\n{got}\nin place of\n{wanted}"
+    warnings = [f'dryspell: warning: --missing "{name}" matches no cell' for name in unmatched]
+    assert ran.stderr.splitlines() == warnings, f"seed {seed}: it warned {ran.stderr!r}"
 
 
 seen = set()
@@ -330,4 +335,5 @@ for seed in range(60):
 for seed in range(60, 80):
     check(seed, seen, months_without_zeros=2)
 cases = {"unknown", "thin", "trusted", "all windows", "some windows", "certain", *STRETCH_COUNTS}
-assert seen == cases | {"unwritten zeros"} | {f"replay {verdict}" for verdict in VERDICTS}, seen
+cases |= {"unwritten zeros", "warning", "no warning"}
+assert seen == cases | {f"replay {verdict}" for verdict in VERDICTS}, seen
