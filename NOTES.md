@@ -1,7 +1,8 @@
 # Notes
 
 ## Open questions about the spec
-None.
+- Are `--missing 999 --missing 999.0` two "different codes"? They match the same cells, but they're
+  taken to be two, so that each spelling that was typed gets its own warning if it matches nothing.
 
 ## Rules that must always hold
 1. A missing reading is never taken for a dry day, and the days on either side of it are never
@@ -30,6 +31,8 @@ None.
     last readings.
 15. If a file's first row names the needed columns under just one of the four separators, the file is
     read by that one, whatever its other columns and rows hold.
+16. A `--missing` code gets a warning just when a report is printed and the code matches no `rain_mm`
+    cell. The warning changes neither the report nor the exit code.
 
 ## Other rules
 - A spell may begin before its sensitive period, though not before planting.
@@ -62,6 +65,9 @@ None.
   The message names the file and the first such month from January.
 - A `--missing` code matches by value, so 999 finds 999.0. One beyond about 9 million million, or with
   more than six decimals, has to be written just as it is in the file.
+- Warnings are in the order of the `--missing` codes, and a repeated code gets one. A cell in a year
+  that's left out for gaps counts as a match. `--missing na` doesn't match NA, though that's a gap
+  anyway.
 - Below the header, a row whose cells are all empty or spaces is skipped, however many cells it has.
   A tab counts as a space, as it does around a value. Messages give the file's true line numbers.
 - If several separators name the needed columns, the shape of the first 20 rows decides between them.

@@ -7,22 +7,25 @@ pub type Millimeters = sheet.Number where it >= 0
 // A day whose reading is missing has no entry, so it has no amount that could be taken for dry.
 pub type Readings = Map<Date, Millimeters>
 
+// `unmatched_codes` are the missing codes that no cell has. They may have been mistyped.
+pub data Record { readings: Readings, unmatched_codes: List<Text> }
+
 const missing_words: List<Text> = ["", "na", "nan", "null"]
 
 // A month with no zero is refused once it has this many readings, and this many missing days.
 const telling_days = 20
 
 // `missing_codes` are this gauge's own marks for a missing reading, such as -9999.
-pub fn parse(text: Str, missing_codes: [Text], max_mm: Millimeters) -> Readings {
+pub fn parse(text: Str, missing_codes: [Text], max_mm: Millimeters) -> Record {
   claim if succeeds {
-    every _, rain in result { rain <= max_mm }
+    every _, rain in result.readings { rain <= max_mm }
   }
 
   claim if succeeds {
-    every month: Month { not lacks_zeros(result, month) }
+    every month: Month { not lacks_zeros(result.readings, month) }
   }
 
-  var readings = Readings(), lines = Map<Date, Int>()
+  var readings = Readings(), lines = Map<Date, Int>(), missing_cells = Set<Text>()
   sheet.each_row(text, ["date", "rain_mm"], (line, cells) => {
     date = parse_date(cells[0])
       else fail mistake_on(line, "date has to be a real day, as 2020-12-31 or 31/12/2020")
@@ -31,7 +34,10 @@ pub fn parse(text: Str, missing_codes: [Text], max_mm: Millimeters) -> Readings 
     }
 
     lines[date] = line
-    if parse_reading(line, cells[1], missing_codes, max_mm) is some(rain) { readings[date] = rain }
+    match parse_reading(line, cells[1], missing_codes, max_mm) {
+      some(rain) => readings[date] = rain
+      none => missing_cells.add(cells[1])
+    }
   })
 
   if readings.is_empty() { fail Mistake { message: "there are no readings" } }
@@ -44,7 +50,7 @@ pub fn parse(text: Str, missing_codes: [Text], max_mm: Millimeters) -> Readings 
     }
   }
 
-  readings
+  Record { readings, unmatched_codes: unmatched(missing_codes, missing_cells.keys()) }
 }
 
 // Whether it looks as if only the rainy days were written down, in this month of every year. It
@@ -95,9 +101,16 @@ fn parse_date(text: Str) -> Date? {
   Date.parse("{year}-{month.pad_start(2, '0')}-{day.pad_start(2, '0')}")
 }
 
-// A code matches by value too, so that 999 finds 999.0.
 fn is_missing(cell: Str, codes: [Text]) -> Bool {
-  missing_words.has(cell.lower_ascii()) or codes.any(code => {
-    code == cell or (sheet.number(code) is some(value) and sheet.number(cell) == value)
-  })
+  missing_words.has(cell.lower_ascii()) or codes.any(code => matches(code, cell))
+}
+
+// A code matches by value too, so that 999 finds 999.0.
+fn matches(code: Str, cell: Str) -> Bool {
+  code == cell or (sheet.number(code) is some(value) and sheet.number(cell) == value)
+}
+
+// Each code that matches none of the cells, once, in the order given.
+fn unmatched(codes: [Text], cells: [Text]) -> List<Text> {
+  Set.of(codes).keys().filter(code => not cells.any(cell => matches(code, cell)))
 }

@@ -2,8 +2,8 @@ import random
 import ./helpers { day }
 
 fn listed(text: Str, codes: [Text] = [], max_mm: Millimeters = 10_000) -> Text {
-  readings = parse(text, codes, max_mm) catch mistake { return mistake.message }
-  readings.map((date, rain) => "{date}={rain.text().without_trailing_zeros()}").join(" ")
+  record = parse(text, codes, max_mm) catch mistake { return mistake.message }
+  record.readings.map((date, rain) => "{date}={rain.text().without_trailing_zeros()}").join(" ")
 }
 
 test "columns are found by name, and rows may be in any order" {
@@ -92,7 +92,7 @@ test "a record reads back as just the readings that were written" (
   }
 
   if is_reversed { lines.reverse() }
-  readings = parse("date{separator}rain_mm\n{lines.join("\n")}", ["999"], max_mm: 2000)
+  readings = parse("date{separator}rain_mm\n{lines.join("\n")}", ["999"], max_mm: 2000).readings
   expect Map.of(readings.entry_list(), entry => (entry.key, entry.value.units)) == expected
 }
 

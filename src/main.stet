@@ -53,7 +53,7 @@ Options is cli.Cli {
   max_chance as "--max-chance PERCENT"
 }
 
-data Outcome { text: Text, has_recommendation: Bool }
+data Outcome { text: Text, has_recommendation: Bool, unmatched_codes: List<Text> }
 
 fn main() -> u8 {
   // Otherwise a second --rain or --crop would quietly replace the first.
@@ -66,6 +66,10 @@ fn main() -> u8 {
     return io.report(101, "dryspell: the output is incomplete: {e}")
   }
 
+  for code in outcome.unmatched_codes {
+    Log.line(system.unquoted_line("dryspell: warning: --missing \"{code}\" matches no cell"))
+  }
+
   if outcome.has_recommendation { 0 } else { 1 }
 }
 
@@ -76,7 +80,8 @@ fn run(options: Options) -> Outcome {
     fail Mistake { message: "--window is longer than --from to --to" }
   }
 
-  readings = load(options.rain, text => gauge.parse(text, options.missing, options.max_mm))
+  record = load(options.rain, text => gauge.parse(text, options.missing, options.max_mm))
+  readings = record.readings
   planted = load(options.crop, text => crop.parse(text))
   if options.to.plus_days(planted.last_sensitive_day()) is none {
     fail Mistake { message: "the crop's last sensitive day is after the year 9999" }
@@ -107,7 +112,11 @@ fn run(options: Options) -> Outcome {
   }
 
   sections.push(report.recommendation(advice.assessments, advice.recommendation, window_days))
-  Outcome { text: sections.join("\n"), has_recommendation: advice.recommendation is :plant(_) }
+  Outcome {
+    text: sections.join("\n"),
+    has_recommendation: advice.recommendation is :plant(_),
+    unmatched_codes: record.unmatched_codes,
+  }
 }
 
 fn load<T: Owned>(file: cli.File, parse: fn(Str) -> T fails Mistake) -> T {

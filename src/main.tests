@@ -122,7 +122,9 @@ test "a reading that --missing names is left out, just as a blank one is" with s
     expect with_blank.stdout.contains("dry     April           16        6        5        0\n")
     code = each("999", "-9999", "falha")
     write_file("rain.csv", three_aprils().replace("2001-04-02,0", "2001-04-02,{code}"))
-    expect run_command("{command} --missing 999 --missing -9999 --missing falha") == with_blank
+    unused = ["999", "-9999", "falha"].filter(other => other != code)
+    expect run_command("{command} --missing 999 --missing -9999 --missing falha")
+      == CommandResult { ..with_blank, stderr: unused.map(other => warning(other)).join("") }
   })
 }
 
@@ -283,7 +285,8 @@ test "an amount is a gap if --missing names it, and else rain up to --max-mm and
     with_blank = run_command(command)
     write_file("rain.csv", "{rain}{amount}")
     if is_named {
-      expect with_blank.exit_code == 1 and run_command(command) == with_blank
+      expect with_blank.exit_code == 1 and with_blank.stderr == warning("{amount}")
+      expect run_command(command) == CommandResult { ..with_blank, stderr: "" }
     } else if amount > limit {
       message = refusal(command)
       expect message.starts_with("dryspell: rain.csv: line 31: ")
@@ -1361,7 +1364,7 @@ test "a run that's refused after its record was read gives no warning" with scen
 }
 
 test "a warning shows a code's stray space or line break, on one line" with scenarios {
-  (code, shown) = each((" 0.0", " 0.0"), ("0.0\r", `0.0\r`), ("0.0\n", `0.0\n`))
+  (code, shown) = each((" 0.0", " 0.0"), ("0.0\r", `0.0\x0d`), ("0.0\n", `0.0\x0a`), (`\N`, `\N`))
   with_tool(() => {
     expect run_january(plain_january(), two_period_crop, "--missing '{code}'").stderr
       == warning(shown)

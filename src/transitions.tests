@@ -1,6 +1,6 @@
 // 2000 is a dry year, 2001 is a wet one, and no other has a type.
 fn counted(rows: [Str]) -> List<Text> {
-  readings = gauge.parse("date,rain_mm\n{rows.join("\n")}", [], max_mm: 700)
+  readings = gauge.parse("date,rain_mm\n{rows.join("\n")}", [], max_mm: 700).readings
   year_types = Map.of_pairs([(2000, YearType.dry), (2001, YearType.wet)])
   counts = count(readings, Season { first: 1, last: 12 }, year_types, 1)
   counts.pairs
@@ -29,7 +29,7 @@ test "a pair belongs to the month and the year of its second day" {
 }
 
 test "the calendar's first day follows nothing" {
-  readings = gauge.parse("date,rain_mm\n0000-01-01,0", [], max_mm: 700)
+  readings = gauge.parse("date,rain_mm\n0000-01-01,0", [], max_mm: 700).readings
   year_types = Map.of_pairs([(0, YearType.dry)])
   expect count(readings, Season { first: 1, last: 12 }, year_types, 1).pairs.is_empty()
 }

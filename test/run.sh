@@ -23,6 +23,11 @@ grep -q '^dryspell: coded.csv: line [0-9]*: .*--max-mm.*--missing' err
 "$PROGRAM" --rain coded.csv --crop "$examples/maize.csv" --season 11-1 --outlook 45/35/20 \
   --from 2027-09-15 --to 2028-01-31 --missing 999 | cmp - out
 
+# A code that matches nothing is reported after the report, even where both go to one file.
+"$PROGRAM" --rain rain.csv --crop "$examples/maize.csv" --season 11-1 --outlook 45/35/20 \
+  --from 2027-09-15 --to 2028-01-31 --missing 99.9,-9999 > both 2>&1
+echo 'dryspell: warning: --missing "99.9,-9999" matches no cell' | cat out - | cmp - both
+
 # The record is refused if its zeros were left blank outside the season.
 sed -E '/-(11|12|01)-..,/!s/,0\.0$/,/' rain.csv > rainy.csv
 code=0
