@@ -27,6 +27,8 @@ pub fn parse(text: Str, missing_codes: [Text], max_mm: Millimeters) -> Record {
 
   var readings = Readings(), lines = Map<Date, Int>(), missing_cells = Set<Text>()
   sheet.each_row(text, ["date", "rain_mm"], (line, cells) => {
+    invariant every _, rain in readings { rain <= max_mm }
+
     date = parse_date(cells[0])
       else fail mistake_on(line, "date has to be a real day, as 2020-12-31 or 31/12/2020")
     if lines.get(date) is some(earlier) {
@@ -112,5 +114,11 @@ fn matches(code: Str, cell: Str) -> Bool {
 
 // Each code that matches none of the cells, once, in the order given.
 fn unmatched(codes: [Text], cells: [Text]) -> List<Text> {
+  claim every code: Text {
+    result.has(code) == (codes.has(code) and every cell in cells { not matches(code, cell) })
+  }
+
+  claim result.all_distinct(code => code)
+
   Set.of(codes).keys().filter(code => not cells.any(cell => matches(code, cell)))
 }

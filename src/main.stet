@@ -56,6 +56,9 @@ Options is cli.Cli {
 data Outcome { text: Text, has_recommendation: Bool, unmatched_codes: List<Text> }
 
 fn main() -> u8 {
+  // A warning only follows a report that was written in full.
+  claim before warn_unmatched(_) { io.with_stdout returned _ }
+
   // Otherwise a second --rain or --crop would quietly replace the first.
   options = cli.read<Options>("dryspell", reject_repeats: true) catch e { return cli.report(e) }
   outcome = run(options) catch mistake {
@@ -66,11 +69,12 @@ fn main() -> u8 {
     return io.report(101, "dryspell: the output is incomplete: {e}")
   }
 
-  for code in outcome.unmatched_codes {
-    Log.line(system.unquoted_line("dryspell: warning: --missing \"{code}\" matches no cell"))
-  }
-
+  for code in outcome.unmatched_codes { warn_unmatched(code) }
   if outcome.has_recommendation { 0 } else { 1 }
+}
+
+fn warn_unmatched(code: Str) {
+  Log.line(system.unquoted_line("dryspell: warning: --missing \"{code}\" matches no cell"))
 }
 
 fn run(options: Options) -> Outcome {
