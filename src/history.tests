@@ -1,19 +1,14 @@
 import ./crop { Crop, Period }
 import ./gauge { Readings }
-import ./helpers { day }
+import ./helpers { add_weather, day }
 import ./timeline { Timeline }
 
-// Each year has its first days of April: d for a dry one, w for a wet one and ? for a missing one.
-// A year with no type is left out.
+// Each year has its first days of April, as marks for `add_weather`. One with no type is left out.
 fn aprils(years: [(Int, YearType?, Str)], periods: [Period]) -> History {
   var readings = Readings(), year_types = YearTypes()
   for (year, classed, days) in years {
     if classed is some(year_type) { year_types[year] = year_type }
-    for at, mark in days.bytes {
-      if mark != '?' {
-        readings[Date { year, month: 4, day: at + 1 }] = if mark == 'w' { 1 } else { 0 }
-      }
-    }
+    add_weather(edit readings, Date { year, month: 4, day: 1 }, days)
   }
 
   replayer = Replayer(Timeline(readings, 1), Crop { periods })

@@ -1,16 +1,12 @@
 import time { Date }
 import ./crop { Period }
 import ./gauge { Readings }
+import ./helpers { add_weather }
 
-// `days` has d for a dry day, w for a wet one and ? for a missing one. The first is day 0.
+// `days` has marks for `add_weather`. The first is day 0.
 fn replay_of(days: Str, periods: [Period], planted: Int = 0) -> Verdict {
   var readings = Readings()
-  for at, mark in days.bytes {
-    if mark != '?' {
-      readings[Date.from_day_number(at)] = if mark == 'w' { 1 } else { 0 }
-    }
-  }
-
+  add_weather(edit readings, Date.from_day_number(0), days)
   Replayer(Timeline(readings, 1), Crop { periods }).verdict(planted)
 }
 
