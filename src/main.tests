@@ -1,23 +1,15 @@
 // These tests run the real main on a simulated machine.
 import server/scenarios { CommandResult, run_command, start_command, write_file }
-import ./helpers
-
-// Three Aprils. It rains every fifth day in 2001, every third in 2002, and every other in 2003.
-fn three_aprils() -> Text {
-  var text = "date,rain_mm\n"
-  for (year, cycle) in [(2001, 5), (2002, 3), (2003, 2)] {
-    for day in 1..=30 {
-      text.add("{year}-04-{day.zero_pad(2)},{if day % cycle == 0 { 8 } else { 0 }}\n")
-    }
-  }
-
-  text
+import ./command/samples {
+  brazilian, crop_csv, decimal_january, decimal_january_amounts, frail_crop, rain_csv,
+  rainless_january, repeating, six_day_crop, three_aprils, three_summers, two_day_crop,
+  two_period_crop, whole_mm_january, with_column,
 }
 
 fn with_tool(scene: fn()) {
   scenarios.run(main, autostart: false, () => {
     write_file("rain.csv", three_aprils())
-    write_file("crop.csv", "first_day,last_day,dry_days\n0,1,2\n")
+    write_file("crop.csv", two_day_crop)
     scene()
   })
 }
@@ -61,7 +53,7 @@ test "with too little data it prints the chances, recommends nothing and exits w
 
 test "in a month that has never had rain, it recommends nothing and exits with 1" with scenarios {
   with_tool(() => {
-    write_file("rain.csv", three_aprils().replace(",8\n", ",0\n"))
+    write_file("rain.csv", three_aprils(wet: "0"))
     expect run_command("{late_april.replace("50/30/20", "0/1/0")} --window 2") == CommandResult {
       exit_code: 1,
       stdout: """
@@ -139,8 +131,7 @@ test "an unnamed code that isn't above --max-mm is rain" with scenarios {
 
 // Whether 2004 gets a type, if its season is this one month and has this many readings.
 fn is_classed(month: Int, readings: Int, options: Str) -> Bool {
-  rows = List.filled_by(readings, at => "{at + 1}/{month}/2004,0\n")
-  write_file("rain.csv", "date,rain_mm\n{rows.join("")}")
+  write_file("rain.csv", rain_csv([("2004-{month.zero_pad(2)}-01", repeating("0", readings))]))
   ran = run_command("{late_april.replace("4-4", "{month}-{month}")} {options}")
   has_type = ran.stdout.contains("Years classed as normal: 2004\n")
   expect ran.stdout.contains("Years left out for gaps: 2004\n") == not has_type
@@ -160,24 +151,19 @@ test "a season month needs readings on 80% of its days, or what --min-coverage s
 
 test "a date needs 20 pairs, or what --min-pairs says" with scenarios {
   // Two normal years, each with ten wet days that have a day after them.
-  var rain = "date,rain_mm\n"
-  for year in [2001, 2002] {
-    for day in 1..=30 {
-      rain.add("{day}/4/{year},{if day % 3 == 1 { 8 } else { 0 }}\n")
-    }
-  }
-
+  april = repeating("8 0 0", 30)
+  rain = rain_csv([("2001-04-01", april), ("2002-04-01", april)])
   command = late_april.replace("50/30/20", "0/1/0") + " --window 1"
   with_tool(() => {
     write_file("rain.csv", rain)
-    write_file("crop.csv", "first_day,last_day,dry_days\n1,1,1\n")
+    write_file("crop.csv", crop_csv(["1,1,1"]))
     expect run_command(command).exit_code == 0
     expect run_command("{command} --min-pairs 21").exit_code == 1
 
     // Rain on the record's last day has no day after it.
     write_file(
       "rain.csv",
-      rain.replace("28/4/2002,8", "28/4/2002,0").replace("30/4/2002,0", "30/4/2002,8"),
+      rain.replace("2002-04-28,8", "2002-04-28,0").replace("2002-04-30,0", "2002-04-30,8"),
     )
     ran = run_command(command)
     expect ran.exit_code == 1 and ran.stdout.contains("excluded: 19 pairs after a wet day in April")
@@ -189,11 +175,11 @@ test "a day is wet from 1 mm, or from what --wet-mm says" with scenarios {
   with_tool(() => {
     command = "{late_april} --counts --exact"
     before = run_command(command)
-    write_file("rain.csv", three_aprils().replace(",0\n", ",0.999999\n").replace(",8\n", ",1\n"))
+    write_file("rain.csv", three_aprils(dry: "0.999999", wet: "1"))
     expect run_command(command) == before
-    write_file("rain.csv", three_aprils().replace(",0\n", ",7.999999\n"))
+    write_file("rain.csv", three_aprils(dry: "7.999999"))
     expect run_command("{command} --wet-mm 8") == before
-    write_file("rain.csv", three_aprils().replace(",8\n", ",0.2\n"))
+    write_file("rain.csv", three_aprils(wet: "0.2"))
     expect run_command("{command} --wet-mm 0.2") == before
   })
 }
@@ -237,7 +223,7 @@ test "a second file or value is refused, and doesn't quietly replace the first" 
 
 test "the crop's last sensitive day may be the calendar's last day, and no later" with scenarios {
   with_tool(() => {
-    write_file("crop.csv", "first_day,last_day,dry_days\n0,1,2\n2,9,2\n")
+    write_file("crop.csv", crop_csv(["0,1,2", "2,9,2"]))
     ran = run_command("{inputs} --from 9999-12-22 --to 9999-12-22")
     expect ran.exit_code == 1 and ran.stdout.contains("\n9999-12-22 ")
     expect refusal("{inputs} --from 9999-12-22 --to 9999-12-23")
@@ -277,9 +263,10 @@ test "an amount is a gap if --missing names it, and else rain up to --max-mm and
   var command = "{late_april} --counts"
   if has_option { command += " --max-mm {limit}" }
   if is_named { command += " --missing {amount}" }
-  var rain = "date,rain_mm\n"
-  for day in 1..=29 { rain.add("{day}/4/2001,0\n") }
-  rain.add("30/4/{if is_left_out { 2004 } else { 2001 }},")
+
+  // The amount goes in the last row, which has no line ending.
+  last_date = if is_left_out { "2004-04-30" } else { "2001-04-30" }
+  rain = rain_csv([("2001-04-01", repeating("0", 29))]) + "{last_date},"
   with_tool(() => {
     write_file("rain.csv", rain)
     with_blank = run_command(command)
@@ -301,15 +288,6 @@ test "an amount is a gap if --missing names it, and else rain up to --max-mm and
 
 const early_january = "--rain rain.csv --crop crop.csv --season 1-1 --outlook 0/1/0"
   + " --from 2028-01-05 --to 2028-01-07 --window 2 --min-pairs 5"
-
-const short_crop = "first_day,last_day,dry_days\n0,5,3\n"
-
-fn one_january(fifteenth: Str) -> Text {
-  amounts = "0 0 5 12 0 0 0 3 0 8 20 4 0 0 {fifteenth} 0 6 0 0 9 15 0 0 0 2 0 7 11 0 0 1"
-  var text = "date,rain_mm\n"
-  for at, amount in amounts.words().list() { text.add("2020-01-{(at + 1).zero_pad(2)},{amount}\n") }
-  text
-}
 
 fn january_report(chance: Str) -> CommandResult {
   CommandResult {
@@ -337,31 +315,30 @@ test "an amount equal to --max-mm is rain, and a named code above it is a gap" w
     ("999.0", "--missing 999", "33.62%"),
   )
   with_tool(() => {
-    write_file("rain.csv", one_january(amount))
-    write_file("crop.csv", short_crop)
+    write_file("rain.csv", whole_mm_january(amount))
+    write_file("crop.csv", six_day_crop)
     expect run_command("{early_january} {option}") == january_report(chance)
   })
 }
 
 test "too much rain is reported on its true line, even below a skipped row" with scenarios {
   with_tool(() => {
-    write_file("crop.csv", short_crop)
-    write_file("rain.csv", one_january("999"))
+    write_file("crop.csv", six_day_crop)
+    write_file("rain.csv", whole_mm_january("999"))
     expect refusal(early_january).contains("line 16: rain_mm has to be at most 700 (--max-mm)")
-    write_file("rain.csv", one_january("150.1").replace("2020-01-03", ",\n2020-01-03"))
+    write_file("rain.csv", whole_mm_january("150.1").replace("2020-01-03", ",\n2020-01-03"))
     expect refusal("{early_january} --max-mm 150").starts_with("dryspell: rain.csv: line 17: ")
   })
 }
 
 test "a chance shown as >99.99% is recommended, and one of 100.00% isn't" with scenarios {
   with_tool(() => {
-    write_file("rain.csv", one_january("0"))
-    write_file("crop.csv", "first_day,last_day,dry_days\n0,20,1\n")
+    write_file("rain.csv", whole_mm_january("0"))
+    write_file("crop.csv", frail_crop)
     expect run_command(early_january) == january_report(">99.99%")
 
-    rows = List.filled_by(31, at => "2020-01-{(at + 1).zero_pad(2)},0\n")
-    write_file("rain.csv", "date,rain_mm\n{rows.join("")}")
-    write_file("crop.csv", short_crop)
+    write_file("rain.csv", rainless_january())
+    write_file("crop.csv", six_day_crop)
     expect run_command(early_january) == CommandResult {
       exit_code: 1,
       stdout: january_report("100.00%").stdout.replace(
@@ -373,10 +350,10 @@ test "a chance shown as >99.99% is recommended, and one of 100.00% isn't" with s
 }
 
 test "rows of only separators are skipped in both files" with scenarios {
-  rain = one_january("0").replace(",", ";").replace("2020-01-09", " ; \n2020-01-09")
+  rain = whole_mm_january("0").replace(",", ";").replace("2020-01-09", " ; \n2020-01-09")
   with_tool(() => {
     write_file("rain.csv", "{rain};\n;\n")
-    write_file("crop.csv", "{short_crop},,\n")
+    write_file("crop.csv", "{six_day_crop},,\n")
     expect run_command(early_january) == january_report("40.86%")
   })
 }
@@ -435,7 +412,7 @@ test "--history only adds its sections, just before the last line" with scenario
   with_tool(() => {
     // These give a window, too little data and certain damage.
     (wet_day, min_pairs, has_window) = each((8, 5, true), (8, 99, false), (0, 5, false))
-    write_file("rain.csv", three_aprils().replace(",8\n", ",{wet_day}\n"))
+    write_file("rain.csv", three_aprils(wet: "{wet_day}"))
     command = late_april.replace("50/30/20", "0/1/0")
       + " --window 2 --min-pairs {min_pairs} {each("", "--exact --counts")}"
     ran = run_command("{command} --history")
@@ -457,34 +434,17 @@ test "a replay may begin before the calendar does, or after it ends" with scenar
     (12, "9999", "2027-12-30", "0       0        1"),
     (12, "9999", "2028-02-29", "0       0        1"),
   )
-  rows = List.filled_by(31, at => "{at + 1}/{month}/{year},0\n")
   with_tool(() => {
-    write_file("rain.csv", "date,rain_mm\n{rows.join("")}")
-    write_file("crop.csv", short_crop)
+    write_file("rain.csv", rain_csv([("{year}-{month.zero_pad(2)}-01", repeating("0", 31))]))
+    write_file("crop.csv", six_day_crop)
     options = inputs.replace("4-4", "{month}-{month}")
     ran = run_command("{options} --from {date} --to {date} --history")
     expect ran.exit_code == 1 and ran.stdout.contains("\n{date}        {counts} ")
   })
 }
 
-// Each stretch has its first date, and an amount for each day. An underscore is a blank cell, and a
-// dash is a day with no row.
-fn rain_text(stretches: [(Str, Str)]) -> Text {
-  var text = "date,rain_mm\n"
-  for (first, amounts) in stretches {
-    for at, amount in amounts.words().list() {
-      date = Date.from_day_number(helpers.day(first).day_number() + at)
-      if amount != "-" { text.add("{date},{amount.replace("_", "")}\n") }
-    }
-  }
-
-  text
-}
-
-fn write_rain(stretches: [(Str, Str)]) { write_file("rain.csv", rain_text(stretches)) }
-
-fn run_history(periods: Str, options: Str) -> CommandResult {
-  write_file("crop.csv", "first_day,last_day,dry_days\n{periods}\n")
+fn run_history(periods: [Str], options: Str) -> CommandResult {
+  write_file("crop.csv", crop_csv(periods))
   run_command("--rain rain.csv --crop crop.csv {options} --history")
 }
 
@@ -492,15 +452,15 @@ test "--history counts each date's years, and each year's dates in the window" w
   options = "--season 1-1 --outlook 50/30/20 --from 2028-01-02 --to 2028-01-05"
     + " --window 4 --min-pairs 1"
   with_tool(() => {
-    write_rain([
+    write_file("rain.csv", rain_csv([
       ("2019-01-01", "10 10 0 0 0 10 0 0 0 10 10 0 10 0 10 0 10 0 0 10"),
       ("2019-01-21", "10 0 10 0 10 0 10 0 10 0 10"),
       ("2020-01-01", "10 10 10 0 10 10 0 10 10 0 0 0 10 10 10 0 10 10 0 10"),
       ("2020-01-21", "10 0 10 10 0 10 10 0 10 10 0"),
       ("2021-01-01", "10 10 10 0 10 10 0 0 10 10 10 0 10 10 10 10 10 0 10 10"),
       ("2021-01-21", "10 10 10 0 10 10 10 10 0 10 10"),
-    ])
-    expect run_history("0,7,3", options) == CommandResult {
+    ]))
+    expect run_history(["0,7,3"], options) == CommandResult {
       stdout: """
         Years classed as dry: 2019
         Years classed as normal: 2020
@@ -537,7 +497,7 @@ test "a replay takes a blank, a --missing code and an absent row as missing" wit
   options = "--season 1-1 --outlook 50/30/20 --from 2028-01-02 --to 2028-01-04"
     + " --window 3 --min-pairs 1 --missing 999"
   with_tool(() => {
-    write_rain([
+    write_file("rain.csv", rain_csv([
       ("2019-01-01", "10 10 0 _ 0 10 0 10 0 10 0 0 0 10 0 0 10 0 0 10"),
       ("2019-01-21", "10 0 10 0 10 0 10 0 10 0 10"),
       ("2020-01-01", "10 10 10 999 0 10 0 0 10 10 0 0 10 10 10 0 10 10 0 10"),
@@ -545,8 +505,8 @@ test "a replay takes a blank, a --missing code and an absent row as missing" wit
       ("2021-01-01", "10 10 10"),
       ("2021-01-05", "10 0 0 0 10 10 10 0 10 10 10 10 10 0 10 10 10 10 10 0"),
       ("2021-01-25", "10 10 10 10 0 10 10"),
-    ])
-    expect run_history("0,5,3", options) == CommandResult {
+    ]))
+    expect run_history(["0,5,3"], options) == CommandResult {
       stdout: """
         Years classed as dry: 2019
         Years classed as normal: 2020
@@ -581,12 +541,12 @@ test "a replay runs over New Year, and its sections follow the exact chances" wi
   options = "--season 12-1 --outlook 45/35/20 --from 2027-12-29 --to 2028-01-02"
     + " --window 2 --min-pairs 1 --min-coverage 30 --exact"
   with_tool(() => {
-    write_rain([
+    write_file("rain.csv", rain_csv([
       ("2018-12-22", "10 10 0 10 0 10 10 10 0 0 0 10 0 10 0 0 10 10 0 10"),
       ("2019-12-22", "10 10 0 0 10 10 10 0 10 10 0 0 0 10 10 10 0 10 10 10"),
       ("2020-12-22", "10 10 0 0 10 10 10 10 0 10 10 0 10 10 0 0 10 10 10 40"),
-    ])
-    expect run_history("0,3,3", options) == CommandResult {
+    ]))
+    expect run_history(["0,3,3"], options) == CommandResult {
       stdout: """
         Years classed as dry: 2018/19
         Years classed as normal: 2019/20
@@ -632,12 +592,12 @@ test "29 February is replayed from the 28th in a year that has none" with scenar
   options = "--season 2-3 --outlook 1/1/2 --from 2028-02-28 --to 2028-03-01"
     + " --window 3 --min-pairs 1 --min-coverage 30"
   with_tool(() => {
-    write_rain([
+    write_file("rain.csv", rain_csv([
       ("2019-02-20", "10 10 0 10 0 0 10 10 0 0 10 0 10 0 0 10 10 0 10"),
       ("2020-02-20", "10 10 0 0 10 10 0 10 10 0 0 10 10 0 0 10 10 0 10 10"),
       ("2021-02-20", "10 10 0 0 10 10 0 10 10 0 0 10 10 10 0 10 10 10 40"),
-    ])
-    expect run_history("0,1,2", options) == CommandResult {
+    ]))
+    expect run_history(["0,1,2"], options) == CommandResult {
       stdout: """
         Years classed as dry: 2019
         Years classed as normal: 2020
@@ -671,11 +631,11 @@ test "29 February is replayed from the 28th in a year that has none" with scenar
 test "excluded dates are replayed, and with no window there's no table of years" with scenarios {
   options = "--season 1-1 --outlook 45/35/20 --from 2028-01-26 --to 2028-01-29" + " --window 2"
   with_tool(() => {
-    write_rain([
+    write_file("rain.csv", rain_csv([
       ("2020-01-01", "10 10 10 0 10 10 0 10 10 0 0 0 10 10 10 0 10 10 0 10"),
       ("2020-01-21", "10 0 10 10 0 0 0 10 10 0 0"),
-    ])
-    expect run_history("0,4,3", options) == CommandResult {
+    ]))
+    expect run_history(["0,4,3"], options) == CommandResult {
       exit_code: 1,
       stdout: """
         Years classed as dry: none
@@ -708,13 +668,13 @@ test "December is replayed with the next January, in every classed year and no o
   options = "--season 1-1 --outlook 0/1/0 --from 2027-12-26 --to 2027-12-28"
     + " --window 2 --min-pairs 1 --min-coverage 30"
   with_tool(() => {
-    write_rain([
+    write_file("rain.csv", rain_csv([
       ("2018-12-26", "10 0 0 0 10 0 10 0 10 0 0 10 10 0 10 0"),
       ("2019-12-26", "10 10 0 0 10 0 10 10 0 0 10 10 0 10 10 0"),
       ("2021-01-01", "10 10 0 10 10 10 0 0 10 40"),
       ("2021-12-26", "0 0 0 0 0 0 0 10"),
-    ])
-    expect run_history("0,3,3", options) == CommandResult {
+    ]))
+    expect run_history(["0,3,3"], options) == CommandResult {
       stdout: """
         Years classed as dry: 2019
         Years classed as normal: 2020
@@ -750,11 +710,11 @@ test "a replay goes by --wet-mm, and by each of the crop's periods" with scenari
   options = "--season 1-1 --outlook 0/1/0 --from 2028-01-02 --to 2028-01-07"
     + " --window 3 --min-pairs 1 --wet-mm 2"
   with_tool(() => {
-    write_rain([
+    write_file("rain.csv", rain_csv([
       ("2020-01-01", "10 0 1 0 0 2 10 0 2 0 10 0 0 10 10 0 10 10 0 10"),
       ("2020-01-21", "10 0 10 10 0 10 10 0 10 10 0"),
-    ])
-    expect run_history("2,3,3\n7,8,2", options) == CommandResult {
+    ]))
+    expect run_history(["2,3,3", "7,8,2"], options) == CommandResult {
       stdout: """
         Years classed as dry: none
         Years classed as normal: 2020
@@ -793,8 +753,11 @@ test "a replay uses the readings of a year that was left out" with scenarios {
   options = "--season 6-6 --outlook 0/1/0 --from 2027-12-29 --to 2027-12-31"
     + " --window 1 --min-pairs 1 --min-coverage 1"
   with_tool(() => {
-    write_rain([("2019-06-01", "10"), ("2019-12-27", "10 0 10 10 0 0 0 10 10 0")])
-    expect run_history("0,3,3", options) == CommandResult {
+    write_file("rain.csv", rain_csv([
+      ("2019-06-01", "10"),
+      ("2019-12-27", "10 0 10 10 0 0 0 10 10 0"),
+    ]))
+    expect run_history(["0,3,3"], options) == CommandResult {
       stdout: """
         Years classed as dry: none
         Years classed as normal: 2019
@@ -833,7 +796,7 @@ test "--max-chance only adds its section, just before the last line" with scenar
       (8, "--window 2 --min-pairs 99", 1),
       (0, "--window 2 --min-pairs 5", 1),
     )
-    write_file("rain.csv", three_aprils().replace(",8\n", ",{wet_day}\n"))
+    write_file("rain.csv", three_aprils(wet: "{wet_day}"))
     command = late_april.replace("50/30/20", "0/1/0")
       + " {options} {each("", "--exact --counts --history")}"
     ran = run_command("{command} --max-chance {each(0, 100)}")
@@ -866,10 +829,10 @@ test "--max-chance 100 recommends a chance shown as >99.99%, and not certain dam
     with scenarios {
   with_tool(() => {
     command = "{early_january} --max-chance 100"
-    write_file("crop.csv", "first_day,last_day,dry_days\n0,20,1\n")
-    write_file("rain.csv", one_january("0"))
+    write_file("crop.csv", frail_crop)
+    write_file("rain.csv", whole_mm_january("0"))
     expect recommended_rows(command) == ["2028-01-05  2028-01-07     3         >99.99%"]
-    write_rain([("2020-01-01", "0 ".repeat(31))])
+    write_file("rain.csv", rainless_january())
     expect recommended_rows(command) == ["none"]
   })
 }
@@ -906,35 +869,10 @@ test "--max-chance takes one number from 0 to 100, with at most six decimals" wi
   })
 }
 
-// Three seasons from December to February. Each month repeats its own cycle of amounts.
-fn three_summers() -> Text {
-  months = [
-    ("2020-12", 31, "5 5 0 0 5 0"),
-    ("2021-01", 31, "5 5 0 0 0 0 0"),
-    ("2021-02", 28, "5 5 0 0 5 0 0"),
-    ("2021-12", 31, "10 10 10 0 0 10 0"),
-    ("2022-01", 31, "10 10 0 0 0 0"),
-    ("2022-02", 28, "10 10 0 0"),
-    ("2022-12", 31, "20 20 0 20 20 0 0 20"),
-    ("2023-01", 31, "20 20 0 0 0"),
-    ("2023-02", 28, "20 20 20 0 0"),
-  ]
-
-  var text = "date,rain_mm\n"
-  for (month, days, cycle) in months {
-    amounts = cycle.words().list()
-    for at in 0..days {
-      text.add("{month}-{(at + 1).zero_pad(2)},{amounts[at % amounts.size]}\n")
-    }
-  }
-
-  text
-}
-
 fn with_summers(scene: fn()) {
   with_tool(() => {
     write_file("rain.csv", three_summers())
-    write_file("crop.csv", short_crop)
+    write_file("crop.csv", six_day_crop)
     scene()
   })
 }
@@ -1039,7 +977,7 @@ test "stretches carry on into a new month, and stay within --from and --to" with
 test "a chance equal to --max-chance is accepted" with scenarios {
   command = "{summers} --outlook 0/1/0 --from 2028-01-30 --to 2028-02-02"
   with_summers(() => {
-    write_file("crop.csv", "first_day,last_day,dry_days\n0,0,1\n")
+    write_file("crop.csv", crop_csv(["0,0,1"]))
     expect run_command("{command} --window 2 --exact --max-chance 50") == CommandResult {
       stdout: """
         Years classed as dry: 2020/21
@@ -1171,21 +1109,16 @@ test "a --max-chance above 100, or with a % sign, is refused" with scenarios {
   })
 }
 
-const january_2020 = "0.0 0.0 5.5 12.5 0.0 0.0 0.0 3.5 0.0 8.5 20.5 4.5 0.0 0.0 _ 0.0 6.5 0.0 0.0"
-  + " 9.5 2.5 0.0 0.0 0.0 0.0 14.5 7.5 0.0 1.5 0.0 0.0"
-
-const two_period_crop = "first_day,last_day,dry_days\n0,5,4\n6,9,3\n"
-
 // Its Decembers have 20 readings, no zero and 20 missing days, if Christmas Eve is one of those.
 fn run_with_rainy_decembers(christmas_eve: Str) -> CommandResult {
-  write_rain([
+  write_file("rain.csv", rain_csv([
     ("2019-12-23", "3.0 {christmas_eve} 5.0 - 0.4 _ 9.0 - 4.0"),
-    ("2020-01-01", january_2020),
+    ("2020-01-01", decimal_january_amounts("_")),
     ("2020-12-01", "_ 6.0 - 8.0 _ 3.0 - 5.0 _ 7.0 - 9.0 _ 4.0 - 6.0 _ 8.0 - 3.0 _ 5.0 - 7.0"),
     ("2020-12-25", "_ 9.0 - 4.0 _ 6.0"),
     ("2021-01-01", "4.0 0.0 0.0 18.0 22.0 0.0 3.0 0.0 0.0 0.0 11.0 9.0 0.0 6.0 0.0 0.0 30.0 2.0"),
     ("2021-01-19", "0.0 5.0 0.0 0.0 8.0 13.0 0.0 0.0 0.0 7.0 16.0 0.0 2.0"),
-  ])
+  ]))
   write_file("crop.csv", two_period_crop)
   run_command(early_january.replace("0/1/0", "1/0/1"))
 }
@@ -1227,32 +1160,20 @@ fn run_january(rain: Str, crop_text: Str, options: Str = "") -> CommandResult {
   run_command("{early_january} {options}")
 }
 
-fn plain_january() -> Text { rain_text([("2020-01-01", january_2020)]) }
-
-fn gapless_january() -> Text { plain_january().replace("15,\n", "15,0.0\n") }
-
-fn brazilian(text: Str) -> Text { text.replace(",", ";").replace(".", ",") }
-
-// Adds a last column to a file of semicolons.
-fn with_column(text: Str, name: Str, cell: Str) -> Text {
-  rows = text.lines()
-  "{rows[0]};{name}\n" + rows[1..].map(row => "{row};{cell}\n").join("")
-}
-
 test "an unused column's name may have commas, in either file" with scenarios {
   (separator, quote) = (each(";", "\t"), each("", `"`))
   name = "{quote}status (real, estimado, duvidoso, acumulado){quote}"
-  rain = with_column(brazilian(gapless_january()), name, "real")
+  rain = with_column(brazilian(decimal_january("0.0")), name, "real")
   crop_text = with_column(brazilian(two_period_crop), name, "a, b, c, d")
   with_tool(() => {
     expect run_january(rain.replace(";", separator), two_period_crop) == january_report("59.61%")
-    expect run_january(plain_january(), crop_text.replace(";", separator))
+    expect run_january(decimal_january("_"), crop_text.replace(";", separator))
       == january_report("51.66%")
   })
 }
 
 test "early rows with an extra cell are blamed, and not the header" with scenarios {
-  rain = brazilian(gapless_january())
+  rain = brazilian(decimal_january("0.0"))
     .replace("04;12,5", "04;12,5;estimado")
     .replace("05;0,0", "05;0,0;estimado")
   with_tool(() => {
@@ -1268,11 +1189,11 @@ const ditto_problem = "a ditto mark (\") joins this row to the next: write the v
 test "ditto marks are refused in either file, and don't lose a row" with scenarios {
   crop_text = "crop,stage,first_day,last_day,dry_days\nbeans,emergence,0,5,4\n"
     + "\",flowering,6,9,3\n\",filling,10,12,5\n"
-  rain = with_column(brazilian(plain_january()), "observer", "Ana")
+  rain = with_column(brazilian(decimal_january("_")), "observer", "Ana")
     .replace("06;0,0;Ana", "06;0,0;\"")
     .replace("07;0,0;Ana", "07;0,0;\"")
   with_tool(() => {
-    expect run_january(plain_january(), crop_text)
+    expect run_january(decimal_january("_"), crop_text)
       == CommandResult { exit_code: 2, stderr: "dryspell: crop.csv: line 3: {ditto_problem}\n" }
     expect run_january(rain, two_period_crop)
       == CommandResult { exit_code: 2, stderr: "dryspell: rain.csv: line 7: {ditto_problem}\n" }
@@ -1283,13 +1204,13 @@ test "a note may have several lines, or begin with the separator" with scenarios
   crop_text = "stage,first_day,last_day,dry_days,note\n"
     + "emergence,0,5,4,\"sandy soil,\nshallow roots\"\nflowering,6,9,3,\", see above\"\n"
   with_tool(() => {
-    expect run_january(plain_january(), crop_text) == january_report("51.66%")
+    expect run_january(decimal_january("_"), crop_text) == january_report("51.66%")
   })
 }
 
 test "a --missing code that matches no cell gets a warning, and the report is the same"
     with scenarios {
-  rain = plain_january().replace("15,\n", "15,999\n")
+  rain = decimal_january("999")
   with_tool(() => {
     expect run_january(rain, two_period_crop, "--missing 999 --missing 99.9,-9999")
       == CommandResult {
@@ -1355,7 +1276,7 @@ test "a code gets one warning just when a report is printed and it matches no ce
 
 test "a run that's refused after its record was read gives no warning" with scenarios {
   with_tool(() => {
-    ran = run_january(plain_january(), "first_day,last_day,dry_days\n", "--missing 999")
+    ran = run_january(decimal_january("_"), crop_csv([]), "--missing 999")
     expect ran == CommandResult {
       exit_code: 2,
       stderr: "dryspell: crop.csv: there are no sensitive periods\n",
@@ -1366,7 +1287,7 @@ test "a run that's refused after its record was read gives no warning" with scen
 test "a warning shows a code's stray space or line break, on one line" with scenarios {
   (code, shown) = each((" 0.0", " 0.0"), ("0.0\r", `0.0\x0d`), ("0.0\n", `0.0\x0a`), (`\N`, `\N`))
   with_tool(() => {
-    expect run_january(plain_january(), two_period_crop, "--missing '{code}'").stderr
+    expect run_january(decimal_january("_"), two_period_crop, "--missing '{code}'").stderr
       == warning(shown)
   })
 }
