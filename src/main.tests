@@ -1,138 +1,138 @@
 // These tests run the real main on a simulated machine.
-import server/scenarios { CommandResult, run_command, start_command, write_file }
+import server/scenarios { CommandResult, run_command, start_command }
 import ./command/samples {
-  brazilian, crop_csv, decimal_january, decimal_january_amounts, frail_crop, rain_csv,
-  rainless_january, repeating, six_day_crop, three_aprils, three_summers, two_day_crop,
-  two_period_crop, whole_mm_january, with_column,
+  april_outlook, brazilian, crop_csv, decimal_january, decimal_january_amounts, early_january,
+  frail_crop, january_report, late_april, rain_csv, rainless_january, repeating, six_day_crop,
+  three_aprils, three_summers, two_day_crop, two_period_crop, whole_mm_january, with_column,
 }
 
-fn with_tool(scene: fn()) {
-  scenarios.run(main, autostart: false, () => {
-    write_file("rain.csv", three_aprils())
-    write_file("crop.csv", two_day_crop)
-    scene()
+// Runs `scene` on a machine that has these as rain.csv and crop.csv.
+fn with_files(rain: [u8], crop_file: [u8], scene: fn()) {
+  scenarios.run(main, autostart: false, files: [("rain.csv", rain), ("crop.csv", crop_file)], scene)
+}
+
+// Runs the command once on these two files.
+fn run_on(rain: [u8], crop_file: [u8], options: Str) -> CommandResult {
+  var ran = CommandResult {}
+  with_files(rain, crop_file, () => {
+    ran = run_command("--rain rain.csv --crop crop.csv {options}")
   })
+
+  ran
 }
 
-const inputs = "--rain rain.csv --crop crop.csv --season 4-4 --outlook 50/30/20"
-const late_april = "{inputs} --from 2027-04-28 --to 2027-04-30"
+// The message of a run that has to have been refused.
+fn refusal(ran: CommandResult) -> Text {
+  expect ran.exit_code == 2 and ran.stdout == ""
+  ran.stderr.lines()[0]
+}
+
+fn warning(code: Str) -> Text { "dryspell: warning: --missing \"{code}\" matches no cell\n" }
+
+fn sections_of(ran: CommandResult) -> List<Text> {
+  ran.stdout.split_text("\n\n").map(section => Text(section))
+}
 
 // By hand, a dry year gives 23/29 * 18/24, a normal one 19/29 * 10/20, and a wet one 0.
 test "it prints each date's chance and the safest window" with scenarios {
-  with_tool(() => {
-    expect run_command("{late_april} --min-pairs 5 --window 2") == CommandResult {
-      stdout: """
-        Years classed as dry: 2001
-        Years classed as normal: 2002
-        Years classed as wet: 2003
+  ran = run_on(three_aprils(), two_day_crop, "{late_april()} --min-pairs 5 --window 2")
+  expect ran == CommandResult {
+    stdout: """
+      Years classed as dry: 2001
+      Years classed as normal: 2002
+      Years classed as wet: 2003
 
-        Chance of a damaging dry spell (outlook: 50.00% dry, 30.00% normal, 20.00% wet)
-        planting    if dry  if normal  if wet  chance
-        2027-04-28  59.48%     32.76%   0.00%  39.57%
-        2027-04-29  59.48%     32.76%   0.00%  39.57%
-        2027-04-30       -          -       -       -  excluded: 0 pairs after a dry day in May of dry years
+      Chance of a damaging dry spell (outlook: 50.00% dry, 30.00% normal, 20.00% wet)
+      planting    if dry  if normal  if wet  chance
+      2027-04-28  59.48%     32.76%   0.00%  39.57%
+      2027-04-29  59.48%     32.76%   0.00%  39.57%
+      2027-04-30       -          -       -       -  excluded: 0 pairs after a dry day in May of dry years
 
-        Safest 2-day window: 2027-04-28 to 2027-04-29 (highest chance 39.57%)
+      Safest 2-day window: 2027-04-28 to 2027-04-29 (highest chance 39.57%)
 
-        """,
-    }
-  })
+      """,
+  }
 }
 
 test "with too little data it prints the chances, recommends nothing and exits with 1"
     with scenarios {
-  with_tool(() => {
-    ran = run_command("{late_april} --min-pairs 16")
-    expect ran.exit_code == 1
-    expect ran.stdout.contains("39.57%  excluded: 15 pairs after a dry day in April of wet years\n")
-    expect ran.stdout.ends_with(
-      "\nNo recommendation: every 3-day window has a date with too little data.\n"
-    )
-  })
+  ran = run_on(three_aprils(), two_day_crop, "{late_april()} --min-pairs 16")
+  expect ran.exit_code == 1
+  expect ran.stdout.contains("39.57%  excluded: 15 pairs after a dry day in April of wet years\n")
+  expect ran.stdout.ends_with(
+    "\nNo recommendation: every 3-day window has a date with too little data.\n"
+  )
 }
 
 test "in a month that has never had rain, it recommends nothing and exits with 1" with scenarios {
-  with_tool(() => {
-    write_file("rain.csv", three_aprils(wet: "0"))
-    expect run_command("{late_april.replace("50/30/20", "0/1/0")} --window 2") == CommandResult {
-      exit_code: 1,
-      stdout: """
-        Years classed as dry: none
-        Years classed as normal: 2001 2002 2003
-        Years classed as wet: none
+  options = "{late_april(outlook: "0/1/0")} --window 2"
+  expect run_on(three_aprils(wet: "0"), two_day_crop, options) == CommandResult {
+    exit_code: 1,
+    stdout: """
+      Years classed as dry: none
+      Years classed as normal: 2001 2002 2003
+      Years classed as wet: none
 
-        Chance of a damaging dry spell (outlook: 0.00% dry, 100.00% normal, 0.00% wet)
-        planting    if dry  if normal  if wet   chance
-        2027-04-28       -    100.00%       -  100.00%
-        2027-04-29       -    100.00%       -  100.00%
-        2027-04-30       -          -       -        -  excluded: 0 pairs after a dry day in May of normal years
+      Chance of a damaging dry spell (outlook: 0.00% dry, 100.00% normal, 0.00% wet)
+      planting    if dry  if normal  if wet   chance
+      2027-04-28       -    100.00%       -  100.00%
+      2027-04-29       -    100.00%       -  100.00%
+      2027-04-30       -          -       -        -  excluded: 0 pairs after a dry day in May of normal years
 
-        No recommendation: every 2-day window with enough data has a date of certain damage.
+      No recommendation: every 2-day window with enough data has a date of certain damage.
 
-        """,
-    }
-  })
+      """,
+  }
 }
 
 test "--exact prints the fractions, and --counts the pairs behind them" with scenarios {
-  with_tool(() => {
-    lines = run_command("{late_april} --min-pairs 5 --exact --counts").stdout
-      .lines()
-      .map(line => Text(line))
-    expect lines.has("2027-04-28  459/1160")
-    expect lines.has("2027-04-30  -  excluded")
-    expect lines.has("years   month      dry>dry  dry>wet  wet>dry  wet>wet")
-    expect lines.has("dry     April           18        6        5        0")
-  })
+  ran = run_on(three_aprils(), two_day_crop, "{late_april()} --min-pairs 5 --exact --counts")
+  lines = ran.stdout.lines().map(line => Text(line))
+  expect lines.has("2027-04-28  459/1160")
+  expect lines.has("2027-04-30  -  excluded")
+  expect lines.has("years   month      dry>dry  dry>wet  wet>dry  wet>wet")
+  expect lines.has("dry     April           18        6        5        0")
 }
 
 test "--exact and --counts each add only their own part" with scenarios {
-  with_tool(() => {
-    option = each("--exact", "--counts")
-    printed = run_command("{late_april} {option}").stdout
-    expect printed.contains("Exact chances\n") == (option == "--exact")
-    expect printed.contains("Pairs of days\n") == (option == "--counts")
-  })
+  option = each("--exact", "--counts")
+  printed = run_on(three_aprils(), two_day_crop, "{late_april()} {option}").stdout
+  expect printed.contains("Exact chances\n") == (option == "--exact")
+  expect printed.contains("Pairs of days\n") == (option == "--counts")
 }
 
 test "a year with too many gaps is named, and changes no chance" with scenarios {
-  with_tool(() => {
-    before = run_command(late_april).stdout
-    write_file("rain.csv", three_aprils() + "2004-04-01,0\n2004-04-02,0\n")
-    expect run_command(late_april).stdout
-      == before.replace("wet: 2003\n", "wet: 2003\nYears left out for gaps: 2004\n")
-  })
+  before = run_on(three_aprils(), two_day_crop, late_april()).stdout
+  expect run_on(three_aprils() + "2004-04-01,0\n2004-04-02,0\n", two_day_crop, late_april()).stdout
+    == before.replace("wet: 2003\n", "wet: 2003\nYears left out for gaps: 2004\n")
 }
 
-test "a reading that --missing names is left out, just as a blank one is" with scenarios {
-  with_tool(() => {
-    command = "{late_april} --counts --exact --min-pairs 5"
-    write_file("rain.csv", three_aprils().replace("2001-04-02,0", "2001-04-02,"))
-    with_blank = run_command(command)
+// `three_aprils`, with this in place of the 0 on line 3.
+fn aprils_with(cell: Str) -> Text { three_aprils().replace("2001-04-02,0", "2001-04-02,{cell}") }
 
-    // Two pairs are lost with that day, and none is gained by joining its neighbors.
-    expect with_blank.stdout.contains("dry     April           16        6        5        0\n")
-    code = each("999", "-9999", "falha")
-    write_file("rain.csv", three_aprils().replace("2001-04-02,0", "2001-04-02,{code}"))
-    unused = ["999", "-9999", "falha"].filter(other => other != code)
-    expect run_command("{command} --missing 999 --missing -9999 --missing falha")
-      == CommandResult { ..with_blank, stderr: unused.map(other => warning(other)).join("") }
-  })
+test "a reading that --missing names is left out, just as a blank one is" with scenarios {
+  options = "{late_april()} --counts --exact --min-pairs 5"
+  with_blank = run_on(aprils_with(""), two_day_crop, options)
+
+  // Two pairs are lost with that day, and none is gained by joining its neighbors.
+  expect with_blank.stdout.contains("dry     April           16        6        5        0\n")
+  code = each("999", "-9999", "falha")
+  unused = ["999", "-9999", "falha"].filter(other => other != code)
+  codes = "--missing 999 --missing -9999 --missing falha"
+  expect run_on(aprils_with(code), two_day_crop, "{options} {codes}")
+    == CommandResult { ..with_blank, stderr: unused.map(other => warning(other)).join("") }
 }
 
 test "an unnamed code that isn't above --max-mm is rain" with scenarios {
-  with_tool(() => {
-    (code, option) = each(("99.9", ""), ("999", "--max-mm 999"))
-    write_file("rain.csv", three_aprils().replace("2001-04-02,0", "2001-04-02,{code}"))
-    ran = run_command("{late_april} --missing 888 {option}")
-    expect ran.stdout.contains("classed as wet: 2001\n")
-  })
+  (code, option) = each(("99.9", ""), ("999", "--max-mm 999"))
+  ran = run_on(aprils_with(code), two_day_crop, "{late_april()} --missing 888 {option}")
+  expect ran.stdout.contains("classed as wet: 2001\n")
 }
 
 // Whether 2004 gets a type, if its season is this one month and has this many readings.
 fn is_classed(month: Int, readings: Int, options: Str) -> Bool {
-  write_file("rain.csv", rain_csv([("2004-{month.zero_pad(2)}-01", repeating("0", readings))]))
-  ran = run_command("{late_april.replace("4-4", "{month}-{month}")} {options}")
+  rain = rain_csv([("2004-{month.zero_pad(2)}-01", repeating("0", readings))])
+  ran = run_on(rain, two_day_crop, "{late_april(season: "{month}-{month}")} {options}")
   has_type = ran.stdout.contains("Years classed as normal: 2004\n")
   expect ran.stdout.contains("Years left out for gaps: 2004\n") == not has_type
   has_type
@@ -140,112 +140,90 @@ fn is_classed(month: Int, readings: Int, options: Str) -> Bool {
 
 test "a season month needs readings on 80% of its days, or what --min-coverage says"
     with scenarios {
-  with_tool(() => {
-    // 24 of 30 days is just 80%, and 23 of 29 is between 79% and 80%.
-    expect is_classed(4, 24, "")
-    expect not is_classed(2, 23, "")
-    expect not is_classed(4, 24, "--min-coverage 81")
-    expect is_classed(2, 23, "--min-coverage 79")
-  })
+  // 24 of 30 days is just 80%, and 23 of 29 is between 79% and 80%.
+  expect is_classed(4, 24, "")
+  expect not is_classed(2, 23, "")
+  expect not is_classed(4, 24, "--min-coverage 81")
+  expect is_classed(2, 23, "--min-coverage 79")
 }
 
 test "a date needs 20 pairs, or what --min-pairs says" with scenarios {
   // Two normal years, each with ten wet days that have a day after them.
   april = repeating("8 0 0", 30)
   rain = rain_csv([("2001-04-01", april), ("2002-04-01", april)])
-  command = late_april.replace("50/30/20", "0/1/0") + " --window 1"
-  with_tool(() => {
-    write_file("rain.csv", rain)
-    write_file("crop.csv", crop_csv(["1,1,1"]))
-    expect run_command(command).exit_code == 0
-    expect run_command("{command} --min-pairs 21").exit_code == 1
+  crop_file = crop_csv(["1,1,1"])
+  options = "{late_april(outlook: "0/1/0")} --window 1"
+  expect run_on(rain, crop_file, options).exit_code == 0
+  expect run_on(rain, crop_file, "{options} --min-pairs 21").exit_code == 1
 
-    // Rain on the record's last day has no day after it.
-    write_file(
-      "rain.csv",
-      rain.replace("2002-04-28,8", "2002-04-28,0").replace("2002-04-30,0", "2002-04-30,8"),
-    )
-    ran = run_command(command)
-    expect ran.exit_code == 1 and ran.stdout.contains("excluded: 19 pairs after a wet day in April")
-    expect run_command("{command} --min-pairs 19").exit_code == 0
-  })
+  // Rain on the record's last day has no day after it.
+  later = rain.replace("2002-04-28,8", "2002-04-28,0").replace("2002-04-30,0", "2002-04-30,8")
+  ran = run_on(later, crop_file, options)
+  expect ran.exit_code == 1 and ran.stdout.contains("excluded: 19 pairs after a wet day in April")
+  expect run_on(later, crop_file, "{options} --min-pairs 19").exit_code == 0
 }
 
 test "a day is wet from 1 mm, or from what --wet-mm says" with scenarios {
-  with_tool(() => {
-    command = "{late_april} --counts --exact"
-    before = run_command(command)
-    write_file("rain.csv", three_aprils(dry: "0.999999", wet: "1"))
-    expect run_command(command) == before
-    write_file("rain.csv", three_aprils(dry: "7.999999"))
-    expect run_command("{command} --wet-mm 8") == before
-    write_file("rain.csv", three_aprils(wet: "0.2"))
-    expect run_command("{command} --wet-mm 0.2") == before
-  })
+  options = "{late_april()} --counts --exact"
+  before = run_on(three_aprils(), two_day_crop, options)
+  expect run_on(three_aprils(dry: "0.999999", wet: "1"), two_day_crop, options) == before
+  expect run_on(three_aprils(dry: "7.999999"), two_day_crop, "{options} --wet-mm 8") == before
+  expect run_on(three_aprils(wet: "0.2"), two_day_crop, "{options} --wet-mm 0.2") == before
 }
 
 test "the window is ten days, or every date if there are fewer" with scenarios {
-  with_tool(() => {
-    (to, length) = each((9, 9), (10, 10), (11, 10))
-    ran = run_command("{inputs} --min-pairs 5 --from 2027-04-01 --to 2027-04-{to.zero_pad(2)}")
-    expect ran.stdout.contains(
-      "Safest {length}-day window: 2027-04-01 to 2027-04-{length.zero_pad(2)} "
-    )
-  })
+  (to, length) = each((9, 9), (10, 10), (11, 10))
+  dates = "--from 2027-04-01 --to 2027-04-{to.zero_pad(2)}"
+  ran = run_on(three_aprils(), two_day_crop, "{april_outlook} {dates} --min-pairs 5")
+  expect ran.stdout.contains(
+    "Safest {length}-day window: 2027-04-01 to 2027-04-{length.zero_pad(2)} "
+  )
 }
 
-fn refusal(arguments: Str) -> Text {
-  ran = run_command(arguments)
-  expect ran.exit_code == 2 and ran.stdout == ""
-  ran.stderr.lines()[0]
-}
+// Why these options are refused, with files that have no mistake.
+fn complaint(options: Str) -> Text { refusal(run_on(three_aprils(), two_day_crop, options)) }
 
 test "a wrong option is refused" with scenarios {
-  with_tool(() => {
-    expect refusal("{inputs} --from 2027-04-02 --to 2027-04-01")
-      == "dryspell: --to is before --from (see --help)"
-    expect refusal("{late_april} --window 4") == "dryspell: --window is longer than --from to --to"
-    expect refusal("{inputs} --from 9999-12-31 --to 9999-12-31")
-      == "dryspell: the crop's last sensitive day is after the year 9999"
-    for option in ["--window", "--wet-mm", "--max-mm", "--min-pairs", "--min-coverage"] {
-      expect refusal("{late_april} {option} 0").starts_with("dryspell: {option} ")
-    }
-  })
+  expect complaint("{april_outlook} --from 2027-04-02 --to 2027-04-01")
+    == "dryspell: --to is before --from (see --help)"
+  expect complaint("{late_april()} --window 4")
+    == "dryspell: --window is longer than --from to --to"
+  expect complaint("{april_outlook} --from 9999-12-31 --to 9999-12-31")
+    == "dryspell: the crop's last sensitive day is after the year 9999"
+  for option in ["--window", "--wet-mm", "--max-mm", "--min-pairs", "--min-coverage"] {
+    expect complaint("{late_april()} {option} 0").starts_with("dryspell: {option} ")
+  }
 }
 
 test "a second file or value is refused, and doesn't quietly replace the first" with scenarios {
-  with_tool(() => {
-    (option, value) = each(("--rain", "rain.csv"), ("--crop", "crop.csv"), ("--outlook", "1/1/1"))
-    expect refusal("{late_april} {option} {value}")
-      == "dryspell: {option} was given twice (see --help)"
-  })
+  (option, value) = each(("--rain", "rain.csv"), ("--crop", "crop.csv"), ("--outlook", "1/1/1"))
+  expect complaint("{late_april()} {option} {value}")
+    == "dryspell: {option} was given twice (see --help)"
 }
 
 test "the crop's last sensitive day may be the calendar's last day, and no later" with scenarios {
-  with_tool(() => {
-    write_file("crop.csv", crop_csv(["0,1,2", "2,9,2"]))
-    ran = run_command("{inputs} --from 9999-12-22 --to 9999-12-22")
-    expect ran.exit_code == 1 and ran.stdout.contains("\n9999-12-22 ")
-    expect refusal("{inputs} --from 9999-12-22 --to 9999-12-23")
-      == "dryspell: the crop's last sensitive day is after the year 9999"
-  })
+  crop_file = crop_csv(["0,1,2", "2,9,2"])
+  options = "{april_outlook} --from 9999-12-22"
+  ran = run_on(three_aprils(), crop_file, "{options} --to 9999-12-22")
+  expect ran.exit_code == 1 and ran.stdout.contains("\n9999-12-22 ")
+  expect refusal(run_on(three_aprils(), crop_file, "{options} --to 9999-12-23"))
+    == "dryspell: the crop's last sensitive day is after the year 9999"
 }
 
 test "a file's mistake is reported with its name" with scenarios {
-  with_tool(() => {
-    expect refusal(late_april.replace("crop.csv", "x.csv"))
+  with_files(three_aprils(), two_day_crop, () => {
+    expect refusal(run_command("--rain rain.csv --crop x.csv {late_april()}"))
       == "dryspell: x.csv: no such file or folder"
-    write_file("rain.csv", three_aprils() + "2001-04-01,3\n")
-    expect refusal(late_april) == "dryspell: rain.csv: line 92: 2001-04-01 is already on line 2"
   })
+
+  expect refusal(run_on(three_aprils() + "2001-04-01,3\n", two_day_crop, late_april()))
+    == "dryspell: rain.csv: line 92: 2001-04-01 is already on line 2"
 }
 
 test "a 999 that --missing doesn't name is refused" with scenarios {
-  with_tool(() => {
-    write_file("rain.csv", three_aprils().replace("2001-04-02,0", "2001-04-02,999"))
-    expect refusal("{late_april} {each("", "--missing 888")}")
-      == "dryspell: rain.csv: line 3: rain_mm has to be at most 700 (--max-mm), or a --missing code"
-  })
+  ran = run_on(aprils_with("999"), two_day_crop, "{late_april()} {each("", "--missing 888")}")
+  expect refusal(ran)
+    == "dryspell: rain.csv: line 3: rain_mm has to be at most 700 (--max-mm), or a --missing code"
 }
 
 type Amount = sheet.Number where 0 < it <= 1_000_000
@@ -260,51 +238,26 @@ test "an amount is a gap if --missing names it, and else rain up to --max-mm and
   has_option = each(false, true)
   limit: sheet.Number = if has_option { max_mm } else { 700 }
   amount: sheet.Number = each(limit, limit + 0.000001, drawn)
-  var command = "{late_april} --counts"
-  if has_option { command += " --max-mm {limit}" }
-  if is_named { command += " --missing {amount}" }
+  var options = "{late_april()} --counts"
+  if has_option { options += " --max-mm {limit}" }
+  if is_named { options += " --missing {amount}" }
 
   // The amount goes in the last row, which has no line ending.
   last_date = if is_left_out { "2004-04-30" } else { "2001-04-30" }
-  rain = rain_csv([("2001-04-01", repeating("0", 29))]) + "{last_date},"
-  with_tool(() => {
-    write_file("rain.csv", rain)
-    with_blank = run_command(command)
-    write_file("rain.csv", "{rain}{amount}")
-    if is_named {
-      expect with_blank.exit_code == 1 and with_blank.stderr == warning("{amount}")
-      expect run_command(command) == CommandResult { ..with_blank, stderr: "" }
-    } else if amount > limit {
-      message = refusal(command)
-      expect message.starts_with("dryspell: rain.csv: line 31: ")
-      expect message.contains("--missing") and message.contains("--max-mm")
-    } else {
-      expect run_command("{command} --wet-mm {amount}").stdout.contains(
-        if is_left_out { "for gaps: 2004\n" } else { "normal  April           28        1 " }
-      )
-    }
-  })
-}
-
-const early_january = "--rain rain.csv --crop crop.csv --season 1-1 --outlook 0/1/0"
-  + " --from 2028-01-05 --to 2028-01-07 --window 2 --min-pairs 5"
-
-fn january_report(chance: Str) -> CommandResult {
-  CommandResult {
-    stdout: """
-      Years classed as dry: none
-      Years classed as normal: 2020
-      Years classed as wet: none
-
-      Chance of a damaging dry spell (outlook: 0.00% dry, 100.00% normal, 0.00% wet)
-      planting    if dry  if normal  if wet  {"chance".pad_start(chance.size)}
-      2028-01-05       -  {chance.pad_start(9)}       -  {chance}
-      2028-01-06       -  {chance.pad_start(9)}       -  {chance}
-      2028-01-07       -  {chance.pad_start(9)}       -  {chance}
-
-      Safest 2-day window: 2028-01-05 to 2028-01-06 (highest chance {chance})
-
-      """,
+  blank = rain_csv([("2001-04-01", repeating("0", 29))]) + "{last_date},"
+  with_blank = run_on(blank, two_day_crop, options)
+  rain = "{blank}{amount}"
+  if is_named {
+    expect with_blank.exit_code == 1 and with_blank.stderr == warning("{amount}")
+    expect run_on(rain, two_day_crop, options) == CommandResult { ..with_blank, stderr: "" }
+  } else if amount > limit {
+    message = refusal(run_on(rain, two_day_crop, options))
+    expect message.starts_with("dryspell: rain.csv: line 31: ")
+    expect message.contains("--missing") and message.contains("--max-mm")
+  } else {
+    expect run_on(rain, two_day_crop, "{options} --wet-mm {amount}").stdout.contains(
+      if is_left_out { "for gaps: 2004\n" } else { "normal  April           28        1 " }
+    )
   }
 }
 
@@ -314,60 +267,38 @@ test "an amount equal to --max-mm is rain, and a named code above it is a gap" w
     ("812.5", "--max-mm 812.5", "30.77%"),
     ("999.0", "--missing 999", "33.62%"),
   )
-  with_tool(() => {
-    write_file("rain.csv", whole_mm_january(amount))
-    write_file("crop.csv", six_day_crop)
-    expect run_command("{early_january} {option}") == january_report(chance)
-  })
+  expect run_on(whole_mm_january(amount), six_day_crop, "{early_january()} {option}")
+    == january_report(chance)
 }
 
 test "too much rain is reported on its true line, even below a skipped row" with scenarios {
-  with_tool(() => {
-    write_file("crop.csv", six_day_crop)
-    write_file("rain.csv", whole_mm_january("999"))
-    expect refusal(early_january).contains("line 16: rain_mm has to be at most 700 (--max-mm)")
-    write_file("rain.csv", whole_mm_january("150.1").replace("2020-01-03", ",\n2020-01-03"))
-    expect refusal("{early_january} --max-mm 150").starts_with("dryspell: rain.csv: line 17: ")
-  })
+  expect refusal(run_on(whole_mm_january("999"), six_day_crop, early_january()))
+    .contains("line 16: rain_mm has to be at most 700 (--max-mm)")
+  rain = whole_mm_january("150.1").replace("2020-01-03", ",\n2020-01-03")
+  expect refusal(run_on(rain, six_day_crop, "{early_january()} --max-mm 150"))
+    .starts_with("dryspell: rain.csv: line 17: ")
 }
 
 test "a chance shown as >99.99% is recommended, and one of 100.00% isn't" with scenarios {
-  with_tool(() => {
-    write_file("rain.csv", whole_mm_january("0"))
-    write_file("crop.csv", frail_crop)
-    expect run_command(early_january) == january_report(">99.99%")
-
-    write_file("rain.csv", rainless_january())
-    write_file("crop.csv", six_day_crop)
-    expect run_command(early_january) == CommandResult {
-      exit_code: 1,
-      stdout: january_report("100.00%").stdout.replace(
-        "Safest 2-day window: 2028-01-05 to 2028-01-06 (highest chance 100.00%)",
-        "No recommendation: every 2-day window with enough data has a date of certain damage.",
-      ),
-    }
-  })
+  expect run_on(whole_mm_january("0"), frail_crop, early_january()) == january_report(">99.99%")
+  expect run_on(rainless_january(), six_day_crop, early_january()) == CommandResult {
+    exit_code: 1,
+    stdout: january_report("100.00%").stdout.replace(
+      "Safest 2-day window: 2028-01-05 to 2028-01-06 (highest chance 100.00%)",
+      "No recommendation: every 2-day window with enough data has a date of certain damage.",
+    ),
+  }
 }
 
 test "rows of only separators are skipped in both files" with scenarios {
   rain = whole_mm_january("0").replace(",", ";").replace("2020-01-09", " ; \n2020-01-09")
-  with_tool(() => {
-    write_file("rain.csv", "{rain};\n;\n")
-    write_file("crop.csv", "{six_day_crop},,\n")
-    expect run_command(early_january) == january_report("40.86%")
-  })
+  expect run_on("{rain};\n;\n", "{six_day_crop},,\n", early_january()) == january_report("40.86%")
 }
 
 test "a stage's name may be in Latin-1" with scenarios {
-  with_tool(() => {
-    before = run_command(late_april)
-    write_file("crop.csv", concat([
-      "stage;first_day;last_day;dry_days\nemerg",
-      [0xea],
-      "ncia;0;1;2\n",
-    ]))
-    expect run_command(late_april) == before
-  })
+  crop_file = concat(["stage;first_day;last_day;dry_days\nemerg", [0xea], "ncia;0;1;2\n"])
+  expect run_on(three_aprils(), crop_file, late_april())
+    == run_on(three_aprils(), two_day_crop, late_april())
 }
 
 test "a damaged file is read or refused, without a crash" (position: u16, new_byte: u8?)
@@ -375,55 +306,49 @@ test "a damaged file is read or refused, without a crash" (position: u16, new_by
   var rain = three_aprils().into_bytes()
   at = Int(position) % rain.size
   if new_byte is some(byte) { rain[at] = byte } else { rain.truncate(at) }
-  with_tool(() => {
-    write_file("rain.csv", rain)
-    ran = run_command(late_april)
-    expect ran.exit_code == if ran.stderr.starts_with("dryspell: rain.csv: ") { 2 } else { 1 }
-  })
+  ran = run_on(rain, two_day_crop, late_april())
+  expect ran.exit_code == if ran.stderr.starts_with("dryspell: rain.csv: ") { 2 } else { 1 }
 }
 
 test "a reader that goes away ends the tool with 141" with scenarios {
-  with_tool(() => {
-    process = start_command(late_april)
+  with_files(three_aprils(), two_day_crop, () => {
+    process = start_command("--rain rain.csv --crop crop.csv {late_april()}")
     process.close_output()
     expect process.wait_for_exit(1m) == 141
   })
 }
 
 test "with no classed year, --history still has a row for each date" with scenarios {
-  with_tool(() => {
-    ran = run_command("{late_april.replace("4-4", "5-5")} --history")
-    expect ran.exit_code == 1
-    expect ran.stdout.ends_with("""
+  ran = run_on(three_aprils(), two_day_crop, "{late_april(season: "5-5")} --history")
+  expect ran.exit_code == 1
+  expect ran.stdout.ends_with("""
 
-      Past years by planting date
-      planting    damaged  spared  unknown  at least  at most
-      2027-04-28        0       0        0         -        -
-      2027-04-29        0       0        0         -        -
-      2027-04-30        0       0        0         -        -
+    Past years by planting date
+    planting    damaged  spared  unknown  at least  at most
+    2027-04-28        0       0        0         -        -
+    2027-04-29        0       0        0         -        -
+    2027-04-30        0       0        0         -        -
 
-      No recommendation: every 3-day window has a date with too little data.
+    No recommendation: every 3-day window has a date with too little data.
 
-      """)
-  })
+    """)
 }
 
 test "--history only adds its sections, just before the last line" with scenarios {
-  with_tool(() => {
-    // These give a window, too little data and certain damage.
-    (wet_day, min_pairs, has_window) = each((8, 5, true), (8, 99, false), (0, 5, false))
-    write_file("rain.csv", three_aprils(wet: "{wet_day}"))
-    command = late_april.replace("50/30/20", "0/1/0")
-      + " --window 2 --min-pairs {min_pairs} {each("", "--exact --counts")}"
-    ran = run_command("{command} --history")
-    var sections = ran.stdout.split_text("\n\n").map(section => Text(section))
-    if has_window {
-      expect sections.remove(sections.size - 2).starts_with("Past years in the safest window\n")
-    }
+  // These give a window, too little data and certain damage.
+  (wet_day, min_pairs, has_window) = each((8, 5, true), (8, 99, false), (0, 5, false))
+  rain = three_aprils(wet: "{wet_day}")
+  options = late_april(outlook: "0/1/0")
+    + " --window 2 --min-pairs {min_pairs} {each("", "--exact --counts")}"
+  ran = run_on(rain, two_day_crop, "{options} --history")
+  var sections = sections_of(ran)
+  if has_window {
+    expect sections.remove(sections.size - 2).starts_with("Past years in the safest window\n")
+  }
 
-    expect sections.remove(sections.size - 2).starts_with("Past years by planting date\n")
-    expect run_command(command) == CommandResult { ..ran, stdout: sections.join("\n\n") }
-  })
+  expect sections.remove(sections.size - 2).starts_with("Past years by planting date\n")
+  expect run_on(rain, two_day_crop, options)
+    == CommandResult { ..ran, stdout: sections.join("\n\n") }
 }
 
 test "a replay may begin before the calendar does, or after it ends" with scenarios {
@@ -434,415 +359,378 @@ test "a replay may begin before the calendar does, or after it ends" with scenar
     (12, "9999", "2027-12-30", "0       0        1"),
     (12, "9999", "2028-02-29", "0       0        1"),
   )
-  with_tool(() => {
-    write_file("rain.csv", rain_csv([("{year}-{month.zero_pad(2)}-01", repeating("0", 31))]))
-    write_file("crop.csv", six_day_crop)
-    options = inputs.replace("4-4", "{month}-{month}")
-    ran = run_command("{options} --from {date} --to {date} --history")
-    expect ran.exit_code == 1 and ran.stdout.contains("\n{date}        {counts} ")
-  })
-}
-
-fn run_history(periods: [Str], options: Str) -> CommandResult {
-  write_file("crop.csv", crop_csv(periods))
-  run_command("--rain rain.csv --crop crop.csv {options} --history")
+  rain = rain_csv([("{year}-{month.zero_pad(2)}-01", repeating("0", 31))])
+  options = "--season {month}-{month} --outlook 50/30/20 --from {date} --to {date}"
+  ran = run_on(rain, six_day_crop, "{options} --history")
+  expect ran.exit_code == 1 and ran.stdout.contains("\n{date}        {counts} ")
 }
 
 test "--history counts each date's years, and each year's dates in the window" with scenarios {
   options = "--season 1-1 --outlook 50/30/20 --from 2028-01-02 --to 2028-01-05"
     + " --window 4 --min-pairs 1"
-  with_tool(() => {
-    write_file("rain.csv", rain_csv([
-      ("2019-01-01", "10 10 0 0 0 10 0 0 0 10 10 0 10 0 10 0 10 0 0 10"),
-      ("2019-01-21", "10 0 10 0 10 0 10 0 10 0 10"),
-      ("2020-01-01", "10 10 10 0 10 10 0 10 10 0 0 0 10 10 10 0 10 10 0 10"),
-      ("2020-01-21", "10 0 10 10 0 10 10 0 10 10 0"),
-      ("2021-01-01", "10 10 10 0 10 10 0 0 10 10 10 0 10 10 10 10 10 0 10 10"),
-      ("2021-01-21", "10 10 10 0 10 10 10 10 0 10 10"),
-    ]))
-    expect run_history(["0,7,3"], options) == CommandResult {
-      stdout: """
-        Years classed as dry: 2019
-        Years classed as normal: 2020
-        Years classed as wet: 2021
+  rain = rain_csv([
+    ("2019-01-01", "10 10 0 0 0 10 0 0 0 10 10 0 10 0 10 0 10 0 0 10"),
+    ("2019-01-21", "10 0 10 0 10 0 10 0 10 0 10"),
+    ("2020-01-01", "10 10 10 0 10 10 0 10 10 0 0 0 10 10 10 0 10 10 0 10"),
+    ("2020-01-21", "10 0 10 10 0 10 10 0 10 10 0"),
+    ("2021-01-01", "10 10 10 0 10 10 0 0 10 10 10 0 10 10 10 10 10 0 10 10"),
+    ("2021-01-21", "10 10 10 0 10 10 10 10 0 10 10"),
+  ])
+  expect run_on(rain, crop_csv(["0,7,3"]), "{options} --history") == CommandResult {
+    stdout: """
+      Years classed as dry: 2019
+      Years classed as normal: 2020
+      Years classed as wet: 2021
 
-        Chance of a damaging dry spell (outlook: 50.00% dry, 30.00% normal, 20.00% wet)
-        planting    if dry  if normal  if wet  chance
-        2028-01-02  22.50%      7.16%   2.51%  13.90%
-        2028-01-03  22.50%      7.16%   2.51%  13.90%
-        2028-01-04  22.50%      7.16%   2.51%  13.90%
-        2028-01-05  22.50%      7.16%   2.51%  13.90%
+      Chance of a damaging dry spell (outlook: 50.00% dry, 30.00% normal, 20.00% wet)
+      planting    if dry  if normal  if wet  chance
+      2028-01-02  22.50%      7.16%   2.51%  13.90%
+      2028-01-03  22.50%      7.16%   2.51%  13.90%
+      2028-01-04  22.50%      7.16%   2.51%  13.90%
+      2028-01-05  22.50%      7.16%   2.51%  13.90%
 
-        Past years by planting date
-        planting    damaged  spared  unknown  at least  at most
-        2028-01-02        1       2        0    50.00%   50.00%
-        2028-01-03        1       2        0    50.00%   50.00%
-        2028-01-04        1       2        0    50.00%   50.00%
-        2028-01-05        2       1        0    80.00%   80.00%
+      Past years by planting date
+      planting    damaged  spared  unknown  at least  at most
+      2028-01-02        1       2        0    50.00%   50.00%
+      2028-01-03        1       2        0    50.00%   50.00%
+      2028-01-04        1       2        0    50.00%   50.00%
+      2028-01-05        2       1        0    80.00%   80.00%
 
-        Past years in the safest window
-        year  type    damaged  spared  unknown  first damage
-        2019  dry           4       0        0    2019-01-05
-        2020  normal        1       3        0    2020-01-12
-        2021  wet           0       4        0             -
+      Past years in the safest window
+      year  type    damaged  spared  unknown  first damage
+      2019  dry           4       0        0    2019-01-05
+      2020  normal        1       3        0    2020-01-12
+      2021  wet           0       4        0             -
 
-        Safest 4-day window: 2028-01-02 to 2028-01-05 (highest chance 13.90%)
+      Safest 4-day window: 2028-01-02 to 2028-01-05 (highest chance 13.90%)
 
-        """,
-    }
-  })
+      """,
+  }
 }
 
 test "a replay takes a blank, a --missing code and an absent row as missing" with scenarios {
   options = "--season 1-1 --outlook 50/30/20 --from 2028-01-02 --to 2028-01-04"
     + " --window 3 --min-pairs 1 --missing 999"
-  with_tool(() => {
-    write_file("rain.csv", rain_csv([
-      ("2019-01-01", "10 10 0 _ 0 10 0 10 0 10 0 0 0 10 0 0 10 0 0 10"),
-      ("2019-01-21", "10 0 10 0 10 0 10 0 10 0 10"),
-      ("2020-01-01", "10 10 10 999 0 10 0 0 10 10 0 0 10 10 10 0 10 10 0 10"),
-      ("2020-01-21", "10 0 10 10 0 10 10 0 10 10 0"),
-      ("2021-01-01", "10 10 10"),
-      ("2021-01-05", "10 0 0 0 10 10 10 0 10 10 10 10 10 0 10 10 10 10 10 0"),
-      ("2021-01-25", "10 10 10 10 0 10 10"),
-    ]))
-    expect run_history(["0,5,3"], options) == CommandResult {
-      stdout: """
-        Years classed as dry: 2019
-        Years classed as normal: 2020
-        Years classed as wet: 2021
+  rain = rain_csv([
+    ("2019-01-01", "10 10 0 _ 0 10 0 10 0 10 0 0 0 10 0 0 10 0 0 10"),
+    ("2019-01-21", "10 0 10 0 10 0 10 0 10 0 10"),
+    ("2020-01-01", "10 10 10 999 0 10 0 0 10 10 0 0 10 10 10 0 10 10 0 10"),
+    ("2020-01-21", "10 0 10 10 0 10 10 0 10 10 0"),
+    ("2021-01-01", "10 10 10"),
+    ("2021-01-05", "10 0 0 0 10 10 10 0 10 10 10 10 10 0 10 10 10 10 10 0"),
+    ("2021-01-25", "10 10 10 10 0 10 10"),
+  ])
+  expect run_on(rain, crop_csv(["0,5,3"]), "{options} --history") == CommandResult {
+    stdout: """
+      Years classed as dry: 2019
+      Years classed as normal: 2020
+      Years classed as wet: 2021
 
-        Chance of a damaging dry spell (outlook: 50.00% dry, 30.00% normal, 20.00% wet)
-        planting    if dry  if normal  if wet  chance
-        2028-01-02  12.19%      4.86%   6.41%   8.84%
-        2028-01-03  12.19%      4.86%   6.41%   8.84%
-        2028-01-04  12.19%      4.86%   6.41%   8.84%
+      Chance of a damaging dry spell (outlook: 50.00% dry, 30.00% normal, 20.00% wet)
+      planting    if dry  if normal  if wet  chance
+      2028-01-02  12.19%      4.86%   6.41%   8.84%
+      2028-01-03  12.19%      4.86%   6.41%   8.84%
+      2028-01-04  12.19%      4.86%   6.41%   8.84%
 
-        Past years by planting date
-        planting    damaged  spared  unknown  at least  at most
-        2028-01-02        0       2        1     0.00%   50.00%
-        2028-01-03        1       1        1    20.00%   70.00%
-        2028-01-04        1       2        0    20.00%   20.00%
+      Past years by planting date
+      planting    damaged  spared  unknown  at least  at most
+      2028-01-02        0       2        1     0.00%   50.00%
+      2028-01-03        1       1        1    20.00%   70.00%
+      2028-01-04        1       2        0    20.00%   20.00%
 
-        Past years in the safest window
-        year  type    damaged  spared  unknown  first damage
-        2019  dry           0       1        2             -
-        2020  normal        0       3        0             -
-        2021  wet           2       1        0    2021-01-08
+      Past years in the safest window
+      year  type    damaged  spared  unknown  first damage
+      2019  dry           0       1        2             -
+      2020  normal        0       3        0             -
+      2021  wet           2       1        0    2021-01-08
 
-        Safest 3-day window: 2028-01-02 to 2028-01-04 (highest chance 8.84%)
+      Safest 3-day window: 2028-01-02 to 2028-01-04 (highest chance 8.84%)
 
-        """,
-    }
-  })
+      """,
+  }
 }
 
 test "a replay runs over New Year, and its sections follow the exact chances" with scenarios {
   options = "--season 12-1 --outlook 45/35/20 --from 2027-12-29 --to 2028-01-02"
     + " --window 2 --min-pairs 1 --min-coverage 30 --exact"
-  with_tool(() => {
-    write_file("rain.csv", rain_csv([
-      ("2018-12-22", "10 10 0 10 0 10 10 10 0 0 0 10 0 10 0 0 10 10 0 10"),
-      ("2019-12-22", "10 10 0 0 10 10 10 0 10 10 0 0 0 10 10 10 0 10 10 10"),
-      ("2020-12-22", "10 10 0 0 10 10 10 10 0 10 10 0 10 10 0 0 10 10 10 40"),
-    ]))
-    expect run_history(["0,3,3"], options) == CommandResult {
-      stdout: """
-        Years classed as dry: 2018/19
-        Years classed as normal: 2019/20
-        Years classed as wet: 2020/21
+  rain = rain_csv([
+    ("2018-12-22", "10 10 0 10 0 10 10 10 0 0 0 10 0 10 0 0 10 10 0 10"),
+    ("2019-12-22", "10 10 0 0 10 10 10 0 10 10 0 0 0 10 10 10 0 10 10 10"),
+    ("2020-12-22", "10 10 0 0 10 10 10 10 0 10 10 0 10 10 0 0 10 10 10 40"),
+  ])
+  expect run_on(rain, crop_csv(["0,3,3"]), "{options} --history") == CommandResult {
+    stdout: """
+      Years classed as dry: 2018/19
+      Years classed as normal: 2019/20
+      Years classed as wet: 2020/21
 
-        Chance of a damaging dry spell (outlook: 45.00% dry, 35.00% normal, 20.00% wet)
-        planting    if dry  if normal  if wet  chance
-        2027-12-29   8.02%      7.41%   6.17%   7.44%
-        2027-12-30   8.02%     11.11%   6.17%   8.73%
-        2027-12-31   9.57%     13.89%   5.82%  10.33%
-        2028-01-01   9.72%     15.00%   5.56%  10.74%
-        2028-01-02   9.72%     15.00%   5.56%  10.74%
+      Chance of a damaging dry spell (outlook: 45.00% dry, 35.00% normal, 20.00% wet)
+      planting    if dry  if normal  if wet  chance
+      2027-12-29   8.02%      7.41%   6.17%   7.44%
+      2027-12-30   8.02%     11.11%   6.17%   8.73%
+      2027-12-31   9.57%     13.89%   5.82%  10.33%
+      2028-01-01   9.72%     15.00%   5.56%  10.74%
+      2028-01-02   9.72%     15.00%   5.56%  10.74%
 
-        Exact chances
-        2027-12-29  241/3240
-        2027-12-30  283/3240
-        2027-12-31  781/7560
-        2028-01-01  773/7200
-        2028-01-02  773/7200
+      Exact chances
+      2027-12-29  241/3240
+      2027-12-30  283/3240
+      2027-12-31  781/7560
+      2028-01-01  773/7200
+      2028-01-02  773/7200
 
-        Past years by planting date
-        planting    damaged  spared  unknown  at least  at most
-        2027-12-29        1       2        0    45.00%   45.00%
-        2027-12-30        1       2        0    45.00%   45.00%
-        2027-12-31        1       2        0    35.00%   35.00%
-        2028-01-01        1       2        0    35.00%   35.00%
-        2028-01-02        0       3        0     0.00%    0.00%
+      Past years by planting date
+      planting    damaged  spared  unknown  at least  at most
+      2027-12-29        1       2        0    45.00%   45.00%
+      2027-12-30        1       2        0    45.00%   45.00%
+      2027-12-31        1       2        0    35.00%   35.00%
+      2028-01-01        1       2        0    35.00%   35.00%
+      2028-01-02        0       3        0     0.00%    0.00%
 
-        Past years in the safest window
-        year     type    damaged  spared  unknown  first damage
-        2018/19  dry           2       0        0    2019-01-01
-        2019/20  normal        0       2        0             -
-        2020/21  wet           0       2        0             -
+      Past years in the safest window
+      year     type    damaged  spared  unknown  first damage
+      2018/19  dry           2       0        0    2019-01-01
+      2019/20  normal        0       2        0             -
+      2020/21  wet           0       2        0             -
 
-        Safest 2-day window: 2027-12-29 to 2027-12-30 (highest chance 8.73%)
+      Safest 2-day window: 2027-12-29 to 2027-12-30 (highest chance 8.73%)
 
-        """,
-    }
-  })
+      """,
+  }
 }
 
 test "29 February is replayed from the 28th in a year that has none" with scenarios {
   options = "--season 2-3 --outlook 1/1/2 --from 2028-02-28 --to 2028-03-01"
     + " --window 3 --min-pairs 1 --min-coverage 30"
-  with_tool(() => {
-    write_file("rain.csv", rain_csv([
-      ("2019-02-20", "10 10 0 10 0 0 10 10 0 0 10 0 10 0 0 10 10 0 10"),
-      ("2020-02-20", "10 10 0 0 10 10 0 10 10 0 0 10 10 0 0 10 10 0 10 10"),
-      ("2021-02-20", "10 10 0 0 10 10 0 10 10 0 0 10 10 10 0 10 10 10 40"),
-    ]))
-    expect run_history(["0,1,2"], options) == CommandResult {
-      stdout: """
-        Years classed as dry: 2019
-        Years classed as normal: 2020
-        Years classed as wet: 2021
+  rain = rain_csv([
+    ("2019-02-20", "10 10 0 10 0 0 10 10 0 0 10 0 10 0 0 10 10 0 10"),
+    ("2020-02-20", "10 10 0 0 10 10 0 10 10 0 0 10 10 0 0 10 10 0 10 10"),
+    ("2021-02-20", "10 10 0 0 10 10 0 10 10 0 0 10 10 10 0 10 10 10 40"),
+  ])
+  expect run_on(rain, crop_csv(["0,1,2"]), "{options} --history") == CommandResult {
+    stdout: """
+      Years classed as dry: 2019
+      Years classed as normal: 2020
+      Years classed as wet: 2021
 
-        Chance of a damaging dry spell (outlook: 25.00% dry, 25.00% normal, 50.00% wet)
-        planting    if dry  if normal  if wet  chance
-        2028-02-28  16.67%     14.81%  12.50%  14.12%
-        2028-02-29  16.67%     17.78%  12.50%  14.86%
-        2028-03-01  16.67%     16.00%  10.00%  13.17%
+      Chance of a damaging dry spell (outlook: 25.00% dry, 25.00% normal, 50.00% wet)
+      planting    if dry  if normal  if wet  chance
+      2028-02-28  16.67%     14.81%  12.50%  14.12%
+      2028-02-29  16.67%     17.78%  12.50%  14.86%
+      2028-03-01  16.67%     16.00%  10.00%  13.17%
 
-        Past years by planting date
-        planting    damaged  spared  unknown  at least  at most
-        2028-02-28        1       2        0    25.00%   25.00%
-        2028-02-29        2       1        0    50.00%   50.00%
-        2028-03-01        1       2        0    50.00%   50.00%
+      Past years by planting date
+      planting    damaged  spared  unknown  at least  at most
+      2028-02-28        1       2        0    25.00%   25.00%
+      2028-02-29        2       1        0    50.00%   50.00%
+      2028-03-01        1       2        0    50.00%   50.00%
 
-        Past years in the safest window
-        year  type    damaged  spared  unknown  first damage
-        2019  dry           2       1        0    2019-03-01
-        2020  normal        1       2        0    2020-03-01
-        2021  wet           1       2        0    2021-03-02
+      Past years in the safest window
+      year  type    damaged  spared  unknown  first damage
+      2019  dry           2       1        0    2019-03-01
+      2020  normal        1       2        0    2020-03-01
+      2021  wet           1       2        0    2021-03-02
 
-        Safest 3-day window: 2028-02-28 to 2028-03-01 (highest chance 14.86%)
+      Safest 3-day window: 2028-02-28 to 2028-03-01 (highest chance 14.86%)
 
-        """,
-    }
-  })
+      """,
+  }
 }
 
 test "excluded dates are replayed, and with no window there's no table of years" with scenarios {
-  options = "--season 1-1 --outlook 45/35/20 --from 2028-01-26 --to 2028-01-29" + " --window 2"
-  with_tool(() => {
-    write_file("rain.csv", rain_csv([
-      ("2020-01-01", "10 10 10 0 10 10 0 10 10 0 0 0 10 10 10 0 10 10 0 10"),
-      ("2020-01-21", "10 0 10 10 0 0 0 10 10 0 0"),
-    ]))
-    expect run_history(["0,4,3"], options) == CommandResult {
-      exit_code: 1,
-      stdout: """
-        Years classed as dry: none
-        Years classed as normal: 2020
-        Years classed as wet: none
+  options = "--season 1-1 --outlook 45/35/20 --from 2028-01-26 --to 2028-01-29 --window 2"
+  rain = rain_csv([
+    ("2020-01-01", "10 10 10 0 10 10 0 10 10 0 0 0 10 10 10 0 10 10 0 10"),
+    ("2020-01-21", "10 0 10 10 0 0 0 10 10 0 0"),
+  ])
+  expect run_on(rain, crop_csv(["0,4,3"]), "{options} --history") == CommandResult {
+    exit_code: 1,
+    stdout: """
+      Years classed as dry: none
+      Years classed as normal: 2020
+      Years classed as wet: none
 
-        Chance of a damaging dry spell (outlook: 45.00% dry, 35.00% normal, 20.00% wet)
-        planting    if dry  if normal  if wet  chance
-        2028-01-26       -     16.28%       -       -  excluded: 0 pairs in January of dry years
-        2028-01-27       -     16.28%       -       -  excluded: 0 pairs in January of dry years
-        2028-01-28       -          -       -       -  excluded: 0 pairs in January of dry years
-        2028-01-29       -          -       -       -  excluded: 0 pairs in January of dry years
+      Chance of a damaging dry spell (outlook: 45.00% dry, 35.00% normal, 20.00% wet)
+      planting    if dry  if normal  if wet  chance
+      2028-01-26       -     16.28%       -       -  excluded: 0 pairs in January of dry years
+      2028-01-27       -     16.28%       -       -  excluded: 0 pairs in January of dry years
+      2028-01-28       -          -       -       -  excluded: 0 pairs in January of dry years
+      2028-01-29       -          -       -       -  excluded: 0 pairs in January of dry years
 
-        Past years by planting date
-        planting    damaged  spared  unknown  at least  at most
-        2028-01-26        0       1        0         -        -
-        2028-01-27        0       1        0         -        -
-        2028-01-28        0       0        1         -        -
-        2028-01-29        0       0        1         -        -
+      Past years by planting date
+      planting    damaged  spared  unknown  at least  at most
+      2028-01-26        0       1        0         -        -
+      2028-01-27        0       1        0         -        -
+      2028-01-28        0       0        1         -        -
+      2028-01-29        0       0        1         -        -
 
-        No recommendation: every 2-day window has a date with too little data.
+      No recommendation: every 2-day window has a date with too little data.
 
-        """,
-    }
-  })
+      """,
+  }
 }
 
 test "December is replayed with the next January, in every classed year and no other"
     with scenarios {
   options = "--season 1-1 --outlook 0/1/0 --from 2027-12-26 --to 2027-12-28"
     + " --window 2 --min-pairs 1 --min-coverage 30"
-  with_tool(() => {
-    write_file("rain.csv", rain_csv([
-      ("2018-12-26", "10 0 0 0 10 0 10 0 10 0 0 10 10 0 10 0"),
-      ("2019-12-26", "10 10 0 0 10 0 10 10 0 0 10 10 0 10 10 0"),
-      ("2021-01-01", "10 10 0 10 10 10 0 0 10 40"),
-      ("2021-12-26", "0 0 0 0 0 0 0 10"),
-    ]))
-    expect run_history(["0,3,3"], options) == CommandResult {
-      stdout: """
-        Years classed as dry: 2019
-        Years classed as normal: 2020
-        Years classed as wet: 2021
-        Years left out for gaps: 2022
+  rain = rain_csv([
+    ("2018-12-26", "10 0 0 0 10 0 10 0 10 0 0 10 10 0 10 0"),
+    ("2019-12-26", "10 10 0 0 10 0 10 10 0 0 10 10 0 10 10 0"),
+    ("2021-01-01", "10 10 0 10 10 10 0 0 10 40"),
+    ("2021-12-26", "0 0 0 0 0 0 0 10"),
+  ])
+  expect run_on(rain, crop_csv(["0,3,3"]), "{options} --history") == CommandResult {
+    stdout: """
+      Years classed as dry: 2019
+      Years classed as normal: 2020
+      Years classed as wet: 2021
+      Years left out for gaps: 2022
 
-        Chance of a damaging dry spell (outlook: 0.00% dry, 100.00% normal, 0.00% wet)
-        planting    if dry  if normal  if wet  chance
-        2027-12-26       -     21.67%       -  21.67%
-        2027-12-27       -     21.67%       -  21.67%
-        2027-12-28       -     21.67%       -  21.67%
+      Chance of a damaging dry spell (outlook: 0.00% dry, 100.00% normal, 0.00% wet)
+      planting    if dry  if normal  if wet  chance
+      2027-12-26       -     21.67%       -  21.67%
+      2027-12-27       -     21.67%       -  21.67%
+      2027-12-28       -     21.67%       -  21.67%
 
-        Past years by planting date
-        planting    damaged  spared  unknown  at least  at most
-        2027-12-26        1       1        1     0.00%    0.00%
-        2027-12-27        1       1        1     0.00%    0.00%
-        2027-12-28        0       2        1     0.00%    0.00%
+      Past years by planting date
+      planting    damaged  spared  unknown  at least  at most
+      2027-12-26        1       1        1     0.00%    0.00%
+      2027-12-27        1       1        1     0.00%    0.00%
+      2027-12-28        0       2        1     0.00%    0.00%
 
-        Past years in the safest window
-        year  type    damaged  spared  unknown  first damage
-        2019  dry           2       0        0    2018-12-29
-        2020  normal        0       2        0             -
-        2021  wet           0       0        2             -
+      Past years in the safest window
+      year  type    damaged  spared  unknown  first damage
+      2019  dry           2       0        0    2018-12-29
+      2020  normal        0       2        0             -
+      2021  wet           0       0        2             -
 
-        Safest 2-day window: 2027-12-26 to 2027-12-27 (highest chance 21.67%)
+      Safest 2-day window: 2027-12-26 to 2027-12-27 (highest chance 21.67%)
 
-        """,
-    }
-  })
+      """,
+  }
 }
 
 test "a replay goes by --wet-mm, and by each of the crop's periods" with scenarios {
   options = "--season 1-1 --outlook 0/1/0 --from 2028-01-02 --to 2028-01-07"
     + " --window 3 --min-pairs 1 --wet-mm 2"
-  with_tool(() => {
-    write_file("rain.csv", rain_csv([
-      ("2020-01-01", "10 0 1 0 0 2 10 0 2 0 10 0 0 10 10 0 10 10 0 10"),
-      ("2020-01-21", "10 0 10 10 0 10 10 0 10 10 0"),
-    ]))
-    expect run_history(["2,3,3", "7,8,2"], options) == CommandResult {
-      stdout: """
-        Years classed as dry: none
-        Years classed as normal: 2020
-        Years classed as wet: none
+  rain = rain_csv([
+    ("2020-01-01", "10 0 1 0 0 2 10 0 2 0 10 0 0 10 10 0 10 10 0 10"),
+    ("2020-01-21", "10 0 10 10 0 10 10 0 10 10 0"),
+  ])
+  expect run_on(rain, crop_csv(["2,3,3", "7,8,2"]), "{options} --history") == CommandResult {
+    stdout: """
+      Years classed as dry: none
+      Years classed as normal: 2020
+      Years classed as wet: none
 
-        Chance of a damaging dry spell (outlook: 0.00% dry, 100.00% normal, 0.00% wet)
-        planting    if dry  if normal  if wet  chance
-        2028-01-02       -     29.54%       -  29.54%
-        2028-01-03       -     29.54%       -  29.54%
-        2028-01-04       -     29.54%       -  29.54%
-        2028-01-05       -     29.54%       -  29.54%
-        2028-01-06       -     29.54%       -  29.54%
-        2028-01-07       -     29.54%       -  29.54%
+      Chance of a damaging dry spell (outlook: 0.00% dry, 100.00% normal, 0.00% wet)
+      planting    if dry  if normal  if wet  chance
+      2028-01-02       -     29.54%       -  29.54%
+      2028-01-03       -     29.54%       -  29.54%
+      2028-01-04       -     29.54%       -  29.54%
+      2028-01-05       -     29.54%       -  29.54%
+      2028-01-06       -     29.54%       -  29.54%
+      2028-01-07       -     29.54%       -  29.54%
 
-        Past years by planting date
-        planting    damaged  spared  unknown  at least  at most
-        2028-01-02        1       0        0   100.00%  100.00%
-        2028-01-03        1       0        0   100.00%  100.00%
-        2028-01-04        0       1        0     0.00%    0.00%
-        2028-01-05        1       0        0   100.00%  100.00%
-        2028-01-06        1       0        0   100.00%  100.00%
-        2028-01-07        0       1        0     0.00%    0.00%
+      Past years by planting date
+      planting    damaged  spared  unknown  at least  at most
+      2028-01-02        1       0        0   100.00%  100.00%
+      2028-01-03        1       0        0   100.00%  100.00%
+      2028-01-04        0       1        0     0.00%    0.00%
+      2028-01-05        1       0        0   100.00%  100.00%
+      2028-01-06        1       0        0   100.00%  100.00%
+      2028-01-07        0       1        0     0.00%    0.00%
 
-        Past years in the safest window
-        year  type    damaged  spared  unknown  first damage
-        2020  normal        2       1        0    2020-01-04
+      Past years in the safest window
+      year  type    damaged  spared  unknown  first damage
+      2020  normal        2       1        0    2020-01-04
 
-        Safest 3-day window: 2028-01-02 to 2028-01-04 (highest chance 29.54%)
+      Safest 3-day window: 2028-01-02 to 2028-01-04 (highest chance 29.54%)
 
-        """,
-    }
-  })
+      """,
+  }
 }
 
 test "a replay uses the readings of a year that was left out" with scenarios {
   options = "--season 6-6 --outlook 0/1/0 --from 2027-12-29 --to 2027-12-31"
     + " --window 1 --min-pairs 1 --min-coverage 1"
-  with_tool(() => {
-    write_file("rain.csv", rain_csv([
-      ("2019-06-01", "10"),
-      ("2019-12-27", "10 0 10 10 0 0 0 10 10 0"),
-    ]))
-    expect run_history(["0,3,3"], options) == CommandResult {
-      stdout: """
-        Years classed as dry: none
-        Years classed as normal: 2019
-        Years classed as wet: none
-        Years left out for gaps: 2020
+  rain = rain_csv([("2019-06-01", "10"), ("2019-12-27", "10 0 10 10 0 0 0 10 10 0")])
+  expect run_on(rain, crop_csv(["0,3,3"]), "{options} --history") == CommandResult {
+    stdout: """
+      Years classed as dry: none
+      Years classed as normal: 2019
+      Years classed as wet: none
+      Years left out for gaps: 2020
 
-        Chance of a damaging dry spell (outlook: 0.00% dry, 100.00% normal, 0.00% wet)
-        planting    if dry  if normal  if wet  chance
-        2027-12-29       -      0.00%       -   0.00%
-        2027-12-30       -          -       -       -  excluded: 0 pairs after a dry day in January of normal years
-        2027-12-31       -          -       -       -  excluded: 0 pairs after a dry day in January of normal years
+      Chance of a damaging dry spell (outlook: 0.00% dry, 100.00% normal, 0.00% wet)
+      planting    if dry  if normal  if wet  chance
+      2027-12-29       -      0.00%       -   0.00%
+      2027-12-30       -          -       -       -  excluded: 0 pairs after a dry day in January of normal years
+      2027-12-31       -          -       -       -  excluded: 0 pairs after a dry day in January of normal years
 
-        Past years by planting date
-        planting    damaged  spared  unknown  at least  at most
-        2027-12-29        0       1        0     0.00%    0.00%
-        2027-12-30        1       0        0   100.00%  100.00%
-        2027-12-31        1       0        0   100.00%  100.00%
+      Past years by planting date
+      planting    damaged  spared  unknown  at least  at most
+      2027-12-29        0       1        0     0.00%    0.00%
+      2027-12-30        1       0        0   100.00%  100.00%
+      2027-12-31        1       0        0   100.00%  100.00%
 
-        Past years in the safest window
-        year  type    damaged  spared  unknown  first damage
-        2019  normal        0       1        0             -
+      Past years in the safest window
+      year  type    damaged  spared  unknown  first damage
+      2019  normal        0       1        0             -
 
-        Safest 1-day window: 2027-12-29 to 2027-12-29 (highest chance 0.00%)
+      Safest 1-day window: 2027-12-29 to 2027-12-29 (highest chance 0.00%)
 
-        """,
-    }
-  })
+      """,
+  }
 }
 
 test "--max-chance only adds its section, just before the last line" with scenarios {
-  with_tool(() => {
-    // These give a window, a stretch with no window, too little data and certain damage.
-    (wet_day, options, exit_code) = each(
-      (8, "--window 2 --min-pairs 5", 0),
-      (8, "--window 3 --min-pairs 5", 1),
-      (8, "--window 2 --min-pairs 99", 1),
-      (0, "--window 2 --min-pairs 5", 1),
-    )
-    write_file("rain.csv", three_aprils(wet: "{wet_day}"))
-    command = late_april.replace("50/30/20", "0/1/0")
-      + " {options} {each("", "--exact --counts --history")}"
-    ran = run_command("{command} --max-chance {each(0, 100)}")
-    var sections = ran.stdout.split_text("\n\n").map(section => Text(section))
-    expect ran.exit_code == exit_code
-    expect sections.remove(sections.size - 2).starts_with("Recommended dates (")
-    expect run_command(command) == CommandResult { ..ran, stdout: sections.join("\n\n") }
-  })
+  // These give a window, a stretch with no window, too little data and certain damage.
+  (wet_day, limits, exit_code) = each(
+    (8, "--window 2 --min-pairs 5", 0),
+    (8, "--window 3 --min-pairs 5", 1),
+    (8, "--window 2 --min-pairs 99", 1),
+    (0, "--window 2 --min-pairs 5", 1),
+  )
+  rain = three_aprils(wet: "{wet_day}")
+  options = late_april(outlook: "0/1/0") + " {limits} {each("", "--exact --counts --history")}"
+  ran = run_on(rain, two_day_crop, "{options} --max-chance {each(0, 100)}")
+  var sections = sections_of(ran)
+  expect ran.exit_code == exit_code
+  expect sections.remove(sections.size - 2).starts_with("Recommended dates (")
+  expect run_on(rain, two_day_crop, options)
+    == CommandResult { ..ran, stdout: sections.join("\n\n") }
 }
 
 // The rows of the section that --max-chance adds, or its line "none".
-fn recommended_rows(command: Str) -> List<Text> {
-  ran = run_command(command)
-  sections = ran.stdout.split_text("\n\n").map(section => Text(section))
+fn recommended_rows(ran: CommandResult) -> List<Text> {
+  sections = sections_of(ran)
   lines = sections[sections.size - 2].lines()
   lines[1..].filter(line => not line.starts_with("from ")).map(line => Text(line))
 }
 
 test "--max-chance doesn't recommend an excluded date, though its chance is printed"
     with scenarios {
-  with_tool(() => {
-    command = "{late_april} --max-chance 40"
-    expect recommended_rows("{command} --min-pairs 15")
-      == ["2027-04-28  2027-04-29     2          39.57%"]
-    expect recommended_rows("{command} --min-pairs 16") == ["none"]
-  })
+  options = "{late_april()} --max-chance 40"
+  expect recommended_rows(run_on(three_aprils(), two_day_crop, "{options} --min-pairs 15"))
+    == ["2027-04-28  2027-04-29     2          39.57%"]
+  expect recommended_rows(run_on(three_aprils(), two_day_crop, "{options} --min-pairs 16"))
+    == ["none"]
 }
 
 test "--max-chance 100 recommends a chance shown as >99.99%, and not certain damage"
     with scenarios {
-  with_tool(() => {
-    command = "{early_january} --max-chance 100"
-    write_file("crop.csv", frail_crop)
-    write_file("rain.csv", whole_mm_january("0"))
-    expect recommended_rows(command) == ["2028-01-05  2028-01-07     3         >99.99%"]
-    write_file("rain.csv", rainless_january())
-    expect recommended_rows(command) == ["none"]
-  })
+  options = "{early_january()} --max-chance 100"
+  expect recommended_rows(run_on(whole_mm_january("0"), frail_crop, options))
+    == ["2028-01-05  2028-01-07     3         >99.99%"]
+  expect recommended_rows(run_on(rainless_january(), frail_crop, options)) == ["none"]
 }
 
 test "a single date is a stretch, whatever --window is" with scenarios {
-  with_tool(() => {
-    command = "{inputs} --from 2027-04-29 --to 2027-04-30 --min-pairs 5 --max-chance 40"
-    expect recommended_rows("{command} --window {each(1, 2)}")
-      == ["2027-04-29  2027-04-29     1          39.57%"]
-  })
+  options = "{april_outlook} --from 2027-04-29 --to 2027-04-30 --min-pairs 5 --max-chance 40"
+  expect recommended_rows(run_on(three_aprils(), two_day_crop, "{options} --window {each(1, 2)}"))
+    == ["2027-04-29  2027-04-29     1          39.57%"]
 }
 
 test "the heading's percent is rounded like a chance" with scenarios {
@@ -855,372 +743,331 @@ test "the heading's percent is rounded like a chance" with scenarios {
     ("99.999999", ">99.99%"),
     ("100", "100.00%"),
   )
-  with_tool(() => {
-    ran = run_command("{late_april} --max-chance {percent}")
-    expect ran.stdout.contains("\nRecommended dates (chance at most {shown})\n")
-  })
+  ran = run_on(three_aprils(), two_day_crop, "{late_april()} --max-chance {percent}")
+  expect ran.stdout.contains("\nRecommended dates (chance at most {shown})\n")
 }
 
 test "--max-chance takes one number from 0 to 100, with at most six decimals" with scenarios {
-  wrong =
-    each("", "-0.000001", "100.000001", "0.0000001", "1e30", "nan", "30,5", "1 --max-chance 2")
-  with_tool(() => {
-    expect refusal("{late_april} --max-chance {wrong}").starts_with("dryspell: --max-chance ")
-  })
+  wrong = each(
+    "",
+    "-0.000001",
+    "100.000001",
+    "100.01",
+    "0.0000001",
+    "1e30",
+    "nan",
+    "30,5",
+    "30%",
+    "1 --max-chance 2",
+  )
+  expect complaint("{late_april()} --max-chance {wrong}").starts_with("dryspell: --max-chance ")
 }
-
-fn with_summers(scene: fn()) {
-  with_tool(() => {
-    write_file("rain.csv", three_summers())
-    write_file("crop.csv", six_day_crop)
-    scene()
-  })
-}
-
-const summers = "--rain rain.csv --crop crop.csv --season 12-2 --min-pairs 1"
 
 test "--max-chance recommends more dates than the window has" with scenarios {
-  command = "{summers} --outlook 50/30/20 --from 2027-12-25 --to 2028-01-01"
-  with_summers(() => {
-    expect run_command("{command} --window 3 --max-chance 35") == CommandResult {
-      stdout: """
-        Years classed as dry: 2020/21
-        Years classed as normal: 2021/22
-        Years classed as wet: 2022/23
+  options = "--season 12-2 --min-pairs 1 --outlook 50/30/20 --from 2027-12-25 --to 2028-01-01"
+  ran = run_on(three_summers(), six_day_crop, "{options} --window 3 --max-chance 35")
+  expect ran == CommandResult {
+    stdout: """
+      Years classed as dry: 2020/21
+      Years classed as normal: 2021/22
+      Years classed as wet: 2022/23
 
-        Chance of a damaging dry spell (outlook: 50.00% dry, 30.00% normal, 20.00% wet)
-        planting    if dry  if normal  if wet  chance
-        2027-12-25  16.67%     13.33%  15.33%  15.40%
-        2027-12-26  16.67%     13.33%  15.33%  15.40%
-        2027-12-27  21.85%     17.04%  17.80%  19.60%
-        2027-12-28  39.48%     29.07%  24.56%  33.37%
-        2027-12-29  50.32%     41.45%  33.20%  44.24%
-        2027-12-30  60.06%     51.27%  40.20%  53.45%
-        2027-12-31  66.95%     58.39%  45.37%  60.07%
-        2028-01-01  70.75%     63.51%  48.43%  64.11%
+      Chance of a damaging dry spell (outlook: 50.00% dry, 30.00% normal, 20.00% wet)
+      planting    if dry  if normal  if wet  chance
+      2027-12-25  16.67%     13.33%  15.33%  15.40%
+      2027-12-26  16.67%     13.33%  15.33%  15.40%
+      2027-12-27  21.85%     17.04%  17.80%  19.60%
+      2027-12-28  39.48%     29.07%  24.56%  33.37%
+      2027-12-29  50.32%     41.45%  33.20%  44.24%
+      2027-12-30  60.06%     51.27%  40.20%  53.45%
+      2027-12-31  66.95%     58.39%  45.37%  60.07%
+      2028-01-01  70.75%     63.51%  48.43%  64.11%
 
-        Recommended dates (chance at most 35.00%)
-        from        to          days  highest chance
-        2027-12-25  2027-12-28     4          33.37%
+      Recommended dates (chance at most 35.00%)
+      from        to          days  highest chance
+      2027-12-25  2027-12-28     4          33.37%
 
-        Safest 3-day window: 2027-12-25 to 2027-12-27 (highest chance 19.60%)
+      Safest 3-day window: 2027-12-25 to 2027-12-27 (highest chance 19.60%)
 
-        """,
-    }
-  })
+      """,
+  }
 }
 
 test "stretches carry on into a new month, and stay within --from and --to" with scenarios {
-  command = "{summers} --outlook 50/30/20 --from 2027-12-26 --to 2028-02-03"
-  with_summers(() => {
-    expect run_command("{command} --max-chance 45") == CommandResult {
-      stdout: """
-        Years classed as dry: 2020/21
-        Years classed as normal: 2021/22
-        Years classed as wet: 2022/23
+  options = "--season 12-2 --min-pairs 1 --outlook 50/30/20 --from 2027-12-26 --to 2028-02-03"
+  expect run_on(three_summers(), six_day_crop, "{options} --max-chance 45") == CommandResult {
+    stdout: """
+      Years classed as dry: 2020/21
+      Years classed as normal: 2021/22
+      Years classed as wet: 2022/23
 
-        Chance of a damaging dry spell (outlook: 50.00% dry, 30.00% normal, 20.00% wet)
-        planting    if dry  if normal  if wet  chance
-        2027-12-26  16.67%     13.33%  15.33%  15.40%
-        2027-12-27  21.85%     17.04%  17.80%  19.60%
-        2027-12-28  39.48%     29.07%  24.56%  33.37%
-        2027-12-29  50.32%     41.45%  33.20%  44.24%
-        2027-12-30  60.06%     51.27%  40.20%  53.45%
-        2027-12-31  66.95%     58.39%  45.37%  60.07%
-        2028-01-01  70.75%     63.51%  48.43%  64.11%
-        2028-01-02  70.75%     63.51%  48.43%  64.11%
-        2028-01-03  70.75%     63.51%  48.43%  64.11%
-        2028-01-04  70.75%     63.51%  48.43%  64.11%
-        2028-01-05  70.75%     63.51%  48.43%  64.11%
-        2028-01-06  70.75%     63.51%  48.43%  64.11%
-        2028-01-07  70.75%     63.51%  48.43%  64.11%
-        2028-01-08  70.75%     63.51%  48.43%  64.11%
-        2028-01-09  70.75%     63.51%  48.43%  64.11%
-        2028-01-10  70.75%     63.51%  48.43%  64.11%
-        2028-01-11  70.75%     63.51%  48.43%  64.11%
-        2028-01-12  70.75%     63.51%  48.43%  64.11%
-        2028-01-13  70.75%     63.51%  48.43%  64.11%
-        2028-01-14  70.75%     63.51%  48.43%  64.11%
-        2028-01-15  70.75%     63.51%  48.43%  64.11%
-        2028-01-16  70.75%     63.51%  48.43%  64.11%
-        2028-01-17  70.75%     63.51%  48.43%  64.11%
-        2028-01-18  70.75%     63.51%  48.43%  64.11%
-        2028-01-19  70.75%     63.51%  48.43%  64.11%
-        2028-01-20  70.75%     63.51%  48.43%  64.11%
-        2028-01-21  70.75%     63.51%  48.43%  64.11%
-        2028-01-22  70.75%     63.51%  48.43%  64.11%
-        2028-01-23  70.75%     63.51%  48.43%  64.11%
-        2028-01-24  70.75%     63.51%  48.43%  64.11%
-        2028-01-25  70.75%     63.51%  48.43%  64.11%
-        2028-01-26  70.75%     63.51%  48.43%  64.11%
-        2028-01-27  67.39%     60.95%  46.67%  61.31%
-        2028-01-28  61.90%     56.55%  43.52%  56.62%
-        2028-01-29  57.89%     52.28%  38.02%  52.23%
-        2028-01-30  43.42%     42.12%  30.65%  40.48%
-        2028-01-31  36.84%     36.81%  25.94%  34.65%
-        2028-02-01  35.71%     34.72%  22.32%  32.74%
-        2028-02-02  35.71%     34.72%  22.32%  32.74%
-        2028-02-03  35.71%     34.72%  22.32%  32.74%
+      Chance of a damaging dry spell (outlook: 50.00% dry, 30.00% normal, 20.00% wet)
+      planting    if dry  if normal  if wet  chance
+      2027-12-26  16.67%     13.33%  15.33%  15.40%
+      2027-12-27  21.85%     17.04%  17.80%  19.60%
+      2027-12-28  39.48%     29.07%  24.56%  33.37%
+      2027-12-29  50.32%     41.45%  33.20%  44.24%
+      2027-12-30  60.06%     51.27%  40.20%  53.45%
+      2027-12-31  66.95%     58.39%  45.37%  60.07%
+      2028-01-01  70.75%     63.51%  48.43%  64.11%
+      2028-01-02  70.75%     63.51%  48.43%  64.11%
+      2028-01-03  70.75%     63.51%  48.43%  64.11%
+      2028-01-04  70.75%     63.51%  48.43%  64.11%
+      2028-01-05  70.75%     63.51%  48.43%  64.11%
+      2028-01-06  70.75%     63.51%  48.43%  64.11%
+      2028-01-07  70.75%     63.51%  48.43%  64.11%
+      2028-01-08  70.75%     63.51%  48.43%  64.11%
+      2028-01-09  70.75%     63.51%  48.43%  64.11%
+      2028-01-10  70.75%     63.51%  48.43%  64.11%
+      2028-01-11  70.75%     63.51%  48.43%  64.11%
+      2028-01-12  70.75%     63.51%  48.43%  64.11%
+      2028-01-13  70.75%     63.51%  48.43%  64.11%
+      2028-01-14  70.75%     63.51%  48.43%  64.11%
+      2028-01-15  70.75%     63.51%  48.43%  64.11%
+      2028-01-16  70.75%     63.51%  48.43%  64.11%
+      2028-01-17  70.75%     63.51%  48.43%  64.11%
+      2028-01-18  70.75%     63.51%  48.43%  64.11%
+      2028-01-19  70.75%     63.51%  48.43%  64.11%
+      2028-01-20  70.75%     63.51%  48.43%  64.11%
+      2028-01-21  70.75%     63.51%  48.43%  64.11%
+      2028-01-22  70.75%     63.51%  48.43%  64.11%
+      2028-01-23  70.75%     63.51%  48.43%  64.11%
+      2028-01-24  70.75%     63.51%  48.43%  64.11%
+      2028-01-25  70.75%     63.51%  48.43%  64.11%
+      2028-01-26  70.75%     63.51%  48.43%  64.11%
+      2028-01-27  67.39%     60.95%  46.67%  61.31%
+      2028-01-28  61.90%     56.55%  43.52%  56.62%
+      2028-01-29  57.89%     52.28%  38.02%  52.23%
+      2028-01-30  43.42%     42.12%  30.65%  40.48%
+      2028-01-31  36.84%     36.81%  25.94%  34.65%
+      2028-02-01  35.71%     34.72%  22.32%  32.74%
+      2028-02-02  35.71%     34.72%  22.32%  32.74%
+      2028-02-03  35.71%     34.72%  22.32%  32.74%
 
-        Recommended dates (chance at most 45.00%)
-        from        to          days  highest chance
-        2027-12-26  2027-12-29     4          44.24%
-        2028-01-30  2028-02-03     5          40.48%
+      Recommended dates (chance at most 45.00%)
+      from        to          days  highest chance
+      2027-12-26  2027-12-29     4          44.24%
+      2028-01-30  2028-02-03     5          40.48%
 
-        Safest 10-day window: 2027-12-26 to 2028-01-04 (highest chance 64.11%)
+      Safest 10-day window: 2027-12-26 to 2028-01-04 (highest chance 64.11%)
 
-        """,
-    }
-  })
+      """,
+  }
 }
 
 test "a chance equal to --max-chance is accepted" with scenarios {
-  command = "{summers} --outlook 0/1/0 --from 2028-01-30 --to 2028-02-02"
-  with_summers(() => {
-    write_file("crop.csv", crop_csv(["0,0,1"]))
-    expect run_command("{command} --window 2 --exact --max-chance 50") == CommandResult {
-      stdout: """
-        Years classed as dry: 2020/21
-        Years classed as normal: 2021/22
-        Years classed as wet: 2022/23
+  options = "--season 12-2 --min-pairs 1 --outlook 0/1/0 --from 2028-01-30 --to 2028-02-02"
+  crop_file = crop_csv(["0,0,1"])
+  ran = run_on(three_summers(), crop_file, "{options} --window 2 --exact --max-chance 50")
+  expect ran == CommandResult {
+    stdout: """
+      Years classed as dry: 2020/21
+      Years classed as normal: 2021/22
+      Years classed as wet: 2022/23
 
-        Chance of a damaging dry spell (outlook: 0.00% dry, 100.00% normal, 0.00% wet)
-        planting    if dry  if normal  if wet  chance
-        2028-01-30       -     64.52%       -  64.52%
-        2028-01-31       -     64.52%       -  64.52%
-        2028-02-01       -     50.00%       -  50.00%
-        2028-02-02       -     50.00%       -  50.00%
+      Chance of a damaging dry spell (outlook: 0.00% dry, 100.00% normal, 0.00% wet)
+      planting    if dry  if normal  if wet  chance
+      2028-01-30       -     64.52%       -  64.52%
+      2028-01-31       -     64.52%       -  64.52%
+      2028-02-01       -     50.00%       -  50.00%
+      2028-02-02       -     50.00%       -  50.00%
 
-        Exact chances
-        2028-01-30  20/31
-        2028-01-31  20/31
-        2028-02-01  1/2
-        2028-02-02  1/2
+      Exact chances
+      2028-01-30  20/31
+      2028-01-31  20/31
+      2028-02-01  1/2
+      2028-02-02  1/2
 
-        Recommended dates (chance at most 50.00%)
-        from        to          days  highest chance
-        2028-02-01  2028-02-02     2          50.00%
+      Recommended dates (chance at most 50.00%)
+      from        to          days  highest chance
+      2028-02-01  2028-02-02     2          50.00%
 
-        Safest 2-day window: 2028-02-01 to 2028-02-02 (highest chance 50.00%)
+      Safest 2-day window: 2028-02-01 to 2028-02-02 (highest chance 50.00%)
 
-        """,
-    }
-  })
+      """,
+  }
 }
 
 test "a chance that only rounds to --max-chance isn't accepted" with scenarios {
-  command = "{summers} --outlook 50/30/20 --from 2027-12-26 --to 2027-12-31"
-  with_summers(() => {
-    expect run_command("{command} --window 2 --max-chance 33.37") == CommandResult {
-      stdout: """
-        Years classed as dry: 2020/21
-        Years classed as normal: 2021/22
-        Years classed as wet: 2022/23
+  options = "--season 12-2 --min-pairs 1 --outlook 50/30/20 --from 2027-12-26 --to 2027-12-31"
+  ran = run_on(three_summers(), six_day_crop, "{options} --window 2 --max-chance 33.37")
+  expect ran == CommandResult {
+    stdout: """
+      Years classed as dry: 2020/21
+      Years classed as normal: 2021/22
+      Years classed as wet: 2022/23
 
-        Chance of a damaging dry spell (outlook: 50.00% dry, 30.00% normal, 20.00% wet)
-        planting    if dry  if normal  if wet  chance
-        2027-12-26  16.67%     13.33%  15.33%  15.40%
-        2027-12-27  21.85%     17.04%  17.80%  19.60%
-        2027-12-28  39.48%     29.07%  24.56%  33.37%
-        2027-12-29  50.32%     41.45%  33.20%  44.24%
-        2027-12-30  60.06%     51.27%  40.20%  53.45%
-        2027-12-31  66.95%     58.39%  45.37%  60.07%
+      Chance of a damaging dry spell (outlook: 50.00% dry, 30.00% normal, 20.00% wet)
+      planting    if dry  if normal  if wet  chance
+      2027-12-26  16.67%     13.33%  15.33%  15.40%
+      2027-12-27  21.85%     17.04%  17.80%  19.60%
+      2027-12-28  39.48%     29.07%  24.56%  33.37%
+      2027-12-29  50.32%     41.45%  33.20%  44.24%
+      2027-12-30  60.06%     51.27%  40.20%  53.45%
+      2027-12-31  66.95%     58.39%  45.37%  60.07%
 
-        Recommended dates (chance at most 33.37%)
-        from        to          days  highest chance
-        2027-12-26  2027-12-27     2          19.60%
+      Recommended dates (chance at most 33.37%)
+      from        to          days  highest chance
+      2027-12-26  2027-12-27     2          19.60%
 
-        Safest 2-day window: 2027-12-26 to 2027-12-27 (highest chance 19.60%)
+      Safest 2-day window: 2027-12-26 to 2027-12-27 (highest chance 19.60%)
 
-        """,
-    }
-  })
+      """,
+  }
 }
 
 test "with no stretch, the line none takes the table's place" with scenarios {
-  command = "{summers} --outlook 50/30/20 --from 2027-12-26 --to 2027-12-28"
-  with_summers(() => {
-    expect run_command("{command} --max-chance 0") == CommandResult {
-      stdout: """
-        Years classed as dry: 2020/21
-        Years classed as normal: 2021/22
-        Years classed as wet: 2022/23
+  options = "--season 12-2 --min-pairs 1 --outlook 50/30/20 --from 2027-12-26 --to 2027-12-28"
+  expect run_on(three_summers(), six_day_crop, "{options} --max-chance 0") == CommandResult {
+    stdout: """
+      Years classed as dry: 2020/21
+      Years classed as normal: 2021/22
+      Years classed as wet: 2022/23
 
-        Chance of a damaging dry spell (outlook: 50.00% dry, 30.00% normal, 20.00% wet)
-        planting    if dry  if normal  if wet  chance
-        2027-12-26  16.67%     13.33%  15.33%  15.40%
-        2027-12-27  21.85%     17.04%  17.80%  19.60%
-        2027-12-28  39.48%     29.07%  24.56%  33.37%
+      Chance of a damaging dry spell (outlook: 50.00% dry, 30.00% normal, 20.00% wet)
+      planting    if dry  if normal  if wet  chance
+      2027-12-26  16.67%     13.33%  15.33%  15.40%
+      2027-12-27  21.85%     17.04%  17.80%  19.60%
+      2027-12-28  39.48%     29.07%  24.56%  33.37%
 
-        Recommended dates (chance at most 0.00%)
-        none
+      Recommended dates (chance at most 0.00%)
+      none
 
-        Safest 3-day window: 2027-12-26 to 2027-12-28 (highest chance 33.37%)
+      Safest 3-day window: 2027-12-26 to 2027-12-28 (highest chance 33.37%)
 
-        """,
-    }
-  })
+      """,
+  }
 }
 
 test "a stretch carries on into a new year, and its section follows the past years" with scenarios {
-  command = "{summers} --outlook 50/30/20 --from 2027-12-30 --to 2028-01-02"
-  with_summers(() => {
-    expect run_command("{command} --window 2 --history --max-chance 90") == CommandResult {
-      stdout: """
-        Years classed as dry: 2020/21
-        Years classed as normal: 2021/22
-        Years classed as wet: 2022/23
+  options = "--season 12-2 --min-pairs 1 --outlook 50/30/20 --from 2027-12-30 --to 2028-01-02"
+  ran = run_on(three_summers(), six_day_crop, "{options} --window 2 --history --max-chance 90")
+  expect ran == CommandResult {
+    stdout: """
+      Years classed as dry: 2020/21
+      Years classed as normal: 2021/22
+      Years classed as wet: 2022/23
 
-        Chance of a damaging dry spell (outlook: 50.00% dry, 30.00% normal, 20.00% wet)
-        planting    if dry  if normal  if wet  chance
-        2027-12-30  60.06%     51.27%  40.20%  53.45%
-        2027-12-31  66.95%     58.39%  45.37%  60.07%
-        2028-01-01  70.75%     63.51%  48.43%  64.11%
-        2028-01-02  70.75%     63.51%  48.43%  64.11%
+      Chance of a damaging dry spell (outlook: 50.00% dry, 30.00% normal, 20.00% wet)
+      planting    if dry  if normal  if wet  chance
+      2027-12-30  60.06%     51.27%  40.20%  53.45%
+      2027-12-31  66.95%     58.39%  45.37%  60.07%
+      2028-01-01  70.75%     63.51%  48.43%  64.11%
+      2028-01-02  70.75%     63.51%  48.43%  64.11%
 
-        Past years by planting date
-        planting    damaged  spared  unknown  at least  at most
-        2027-12-30        0       3        0     0.00%    0.00%
-        2027-12-31        3       0        0   100.00%  100.00%
-        2028-01-01        3       0        0   100.00%  100.00%
-        2028-01-02        3       0        0   100.00%  100.00%
+      Past years by planting date
+      planting    damaged  spared  unknown  at least  at most
+      2027-12-30        0       3        0     0.00%    0.00%
+      2027-12-31        3       0        0   100.00%  100.00%
+      2028-01-01        3       0        0   100.00%  100.00%
+      2028-01-02        3       0        0   100.00%  100.00%
 
-        Past years in the safest window
-        year     type    damaged  spared  unknown  first damage
-        2020/21  dry           1       1        0    2021-01-05
-        2021/22  normal        1       1        0    2022-01-05
-        2022/23  wet           1       1        0    2023-01-05
+      Past years in the safest window
+      year     type    damaged  spared  unknown  first damage
+      2020/21  dry           1       1        0    2021-01-05
+      2021/22  normal        1       1        0    2022-01-05
+      2022/23  wet           1       1        0    2023-01-05
 
-        Recommended dates (chance at most 90.00%)
-        from        to          days  highest chance
-        2027-12-30  2028-01-02     4          64.11%
+      Recommended dates (chance at most 90.00%)
+      from        to          days  highest chance
+      2027-12-30  2028-01-02     4          64.11%
 
-        Safest 2-day window: 2027-12-30 to 2027-12-31 (highest chance 60.07%)
+      Safest 2-day window: 2027-12-30 to 2027-12-31 (highest chance 60.07%)
 
-        """,
-    }
-  })
-}
-
-test "a --max-chance above 100, or with a % sign, is refused" with scenarios {
-  command = "{summers} --outlook 50/30/20 --from 2027-12-26 --to 2027-12-28"
-  with_summers(() => {
-    expect refusal("{command} --max-chance {each("100.01", "30%")}").contains("--max-chance")
-  })
+      """,
+  }
 }
 
 // Its Decembers have 20 readings, no zero and 20 missing days, if Christmas Eve is one of those.
 fn run_with_rainy_decembers(christmas_eve: Str) -> CommandResult {
-  write_file("rain.csv", rain_csv([
+  rain = rain_csv([
     ("2019-12-23", "3.0 {christmas_eve} 5.0 - 0.4 _ 9.0 - 4.0"),
     ("2020-01-01", decimal_january_amounts("_")),
     ("2020-12-01", "_ 6.0 - 8.0 _ 3.0 - 5.0 _ 7.0 - 9.0 _ 4.0 - 6.0 _ 8.0 - 3.0 _ 5.0 - 7.0"),
     ("2020-12-25", "_ 9.0 - 4.0 _ 6.0"),
     ("2021-01-01", "4.0 0.0 0.0 18.0 22.0 0.0 3.0 0.0 0.0 0.0 11.0 9.0 0.0 6.0 0.0 0.0 30.0 2.0"),
     ("2021-01-19", "0.0 5.0 0.0 0.0 8.0 13.0 0.0 0.0 0.0 7.0 16.0 0.0 2.0"),
-  ]))
-  write_file("crop.csv", two_period_crop)
-  run_command(early_january.replace("0/1/0", "1/0/1"))
+  ])
+  run_on(rain, two_period_crop, early_january(outlook: "1/0/1"))
 }
 
 test "a record whose observer wrote down only the rainy days is refused" with scenarios {
-  with_tool(() => {
-    expect run_with_rainy_decembers("_") == CommandResult {
-      exit_code: 2,
-      stderr: "dryspell: rain.csv: December has many missing days and no reading of 0:"
-        + " days without rain have to be written as 0\n",
-    }
-  })
+  expect run_with_rainy_decembers("_") == CommandResult {
+    exit_code: 2,
+    stderr: "dryspell: rain.csv: December has many missing days and no reading of 0:"
+      + " days without rain have to be written as 0\n",
+  }
 }
 
 test "a month with no zero is trusted if it has only 19 missing days" with scenarios {
-  with_tool(() => {
-    expect run_with_rainy_decembers("6.0") == CommandResult {
-      stdout: """
-        Years classed as dry: 2020
-        Years classed as normal: none
-        Years classed as wet: 2021
+  expect run_with_rainy_decembers("6.0") == CommandResult {
+    stdout: """
+      Years classed as dry: 2020
+      Years classed as normal: none
+      Years classed as wet: 2021
 
-        Chance of a damaging dry spell (outlook: 50.00% dry, 0.00% normal, 50.00% wet)
-        planting    if dry  if normal  if wet  chance
-        2028-01-05  52.72%          -  33.67%  43.19%
-        2028-01-06  52.72%          -  33.67%  43.19%
-        2028-01-07  52.72%          -  33.67%  43.19%
+      Chance of a damaging dry spell (outlook: 50.00% dry, 0.00% normal, 50.00% wet)
+      planting    if dry  if normal  if wet  chance
+      2028-01-05  52.72%          -  33.67%  43.19%
+      2028-01-06  52.72%          -  33.67%  43.19%
+      2028-01-07  52.72%          -  33.67%  43.19%
 
-        Safest 2-day window: 2028-01-05 to 2028-01-06 (highest chance 43.19%)
+      Safest 2-day window: 2028-01-05 to 2028-01-06 (highest chance 43.19%)
 
-        """,
-    }
-  })
-}
-
-fn run_january(rain: Str, crop_text: Str, options: Str = "") -> CommandResult {
-  write_file("rain.csv", rain)
-  write_file("crop.csv", crop_text)
-  run_command("{early_january} {options}")
+      """,
+  }
 }
 
 test "an unused column's name may have commas, in either file" with scenarios {
   (separator, quote) = (each(";", "\t"), each("", `"`))
   name = "{quote}status (real, estimado, duvidoso, acumulado){quote}"
   rain = with_column(brazilian(decimal_january("0.0")), name, "real")
-  crop_text = with_column(brazilian(two_period_crop), name, "a, b, c, d")
-  with_tool(() => {
-    expect run_january(rain.replace(";", separator), two_period_crop) == january_report("59.61%")
-    expect run_january(decimal_january("_"), crop_text.replace(";", separator))
-      == january_report("51.66%")
-  })
+  crop_file = with_column(brazilian(two_period_crop), name, "a, b, c, d")
+  expect run_on(rain.replace(";", separator), two_period_crop, early_january())
+    == january_report("59.61%")
+  expect run_on(decimal_january("_"), crop_file.replace(";", separator), early_january())
+    == january_report("51.66%")
 }
 
 test "early rows with an extra cell are blamed, and not the header" with scenarios {
   rain = brazilian(decimal_january("0.0"))
     .replace("04;12,5", "04;12,5;estimado")
     .replace("05;0,0", "05;0,0;estimado")
-  with_tool(() => {
-    expect run_january(rain, two_period_crop) == CommandResult {
-      exit_code: 2,
-      stderr: "dryspell: rain.csv: line 5: a row has a different number of cells than the header\n",
-    }
-  })
+  expect run_on(rain, two_period_crop, early_january()) == CommandResult {
+    exit_code: 2,
+    stderr: "dryspell: rain.csv: line 5: a row has a different number of cells than the header\n",
+  }
 }
 
 const ditto_problem = "a ditto mark (\") joins this row to the next: write the value out in full"
 
 test "ditto marks are refused in either file, and don't lose a row" with scenarios {
-  crop_text = "crop,stage,first_day,last_day,dry_days\nbeans,emergence,0,5,4\n"
+  crop_file = "crop,stage,first_day,last_day,dry_days\nbeans,emergence,0,5,4\n"
     + "\",flowering,6,9,3\n\",filling,10,12,5\n"
   rain = with_column(brazilian(decimal_january("_")), "observer", "Ana")
     .replace("06;0,0;Ana", "06;0,0;\"")
     .replace("07;0,0;Ana", "07;0,0;\"")
-  with_tool(() => {
-    expect run_january(decimal_january("_"), crop_text)
-      == CommandResult { exit_code: 2, stderr: "dryspell: crop.csv: line 3: {ditto_problem}\n" }
-    expect run_january(rain, two_period_crop)
-      == CommandResult { exit_code: 2, stderr: "dryspell: rain.csv: line 7: {ditto_problem}\n" }
-  })
+  expect run_on(decimal_january("_"), crop_file, early_january())
+    == CommandResult { exit_code: 2, stderr: "dryspell: crop.csv: line 3: {ditto_problem}\n" }
+  expect run_on(rain, two_period_crop, early_january())
+    == CommandResult { exit_code: 2, stderr: "dryspell: rain.csv: line 7: {ditto_problem}\n" }
 }
 
 test "a note may have several lines, or begin with the separator" with scenarios {
-  crop_text = "stage,first_day,last_day,dry_days,note\n"
+  crop_file = "stage,first_day,last_day,dry_days,note\n"
     + "emergence,0,5,4,\"sandy soil,\nshallow roots\"\nflowering,6,9,3,\", see above\"\n"
-  with_tool(() => {
-    expect run_january(decimal_january("_"), crop_text) == january_report("51.66%")
-  })
+  expect run_on(decimal_january("_"), crop_file, early_january()) == january_report("51.66%")
 }
 
 test "a --missing code that matches no cell gets a warning, and the report is the same"
     with scenarios {
   rain = decimal_january("999")
-  with_tool(() => {
-    expect run_january(rain, two_period_crop, "--missing 999 --missing 99.9,-9999")
-      == CommandResult {
-        ..january_report("51.66%"),
-        stderr: "dryspell: warning: --missing \"99.9,-9999\" matches no cell\n",
-      }
-  })
+  ran = run_on(rain, two_period_crop, "{early_january()} --missing 999 --missing 99.9,-9999")
+  expect ran == CommandResult {
+    ..january_report("51.66%"),
+    stderr: "dryspell: warning: --missing \"99.9,-9999\" matches no cell\n",
+  }
 }
-
-fn warning(code: Str) -> Text { "dryspell: warning: --missing \"{code}\" matches no cell\n" }
 
 // Spellings with the same meaning match each other, and no others do.
 table Spelling | written: Str | meaning: Int {
@@ -1263,31 +1110,24 @@ test "a code gets one warning just when a report is printed and it matches no ce
   })
 
   (min_pairs, exit_code) = each((5, 0), (99, 1))
-  with_tool(() => {
-    write_file("rain.csv", rain)
-    ran = run_command("{late_april} --window 1 --min-pairs {min_pairs}{options}")
-    if is_refused {
-      expect ran.exit_code == 2 and ran.stdout == "" and not ran.stderr.contains("warning")
-    } else {
-      expect ran.exit_code == exit_code and ran.stderr == warnings
-    }
-  })
+  ran = run_on(rain, two_day_crop, "{late_april()} --window 1 --min-pairs {min_pairs}{options}")
+  if is_refused {
+    expect ran.exit_code == 2 and ran.stdout == "" and not ran.stderr.contains("warning")
+  } else {
+    expect ran.exit_code == exit_code and ran.stderr == warnings
+  }
 }
 
 test "a run that's refused after its record was read gives no warning" with scenarios {
-  with_tool(() => {
-    ran = run_january(decimal_january("_"), crop_csv([]), "--missing 999")
-    expect ran == CommandResult {
-      exit_code: 2,
-      stderr: "dryspell: crop.csv: there are no sensitive periods\n",
-    }
-  })
+  ran = run_on(decimal_january("_"), crop_csv([]), "{early_january()} --missing 999")
+  expect ran == CommandResult {
+    exit_code: 2,
+    stderr: "dryspell: crop.csv: there are no sensitive periods\n",
+  }
 }
 
 test "a warning shows a code's stray space or line break, on one line" with scenarios {
   (code, shown) = each((" 0.0", " 0.0"), ("0.0\r", `0.0\x0d`), ("0.0\n", `0.0\x0a`), (`\N`, `\N`))
-  with_tool(() => {
-    expect run_january(decimal_january("_"), two_period_crop, "--missing '{code}'").stderr
-      == warning(shown)
-  })
+  ran = run_on(decimal_january("_"), two_period_crop, "{early_january()} --missing '{code}'")
+  expect ran.stderr == warning(shown)
 }

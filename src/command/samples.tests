@@ -1,5 +1,6 @@
-// The records and crops that the command's tests share, and the helpers that write others.
+// The records, crops and options that the command's tests share, and the helpers that write others.
 import time { Date }
+import server/scenarios { CommandResult }
 import ../helpers { day }
 
 // Each part has its first date, and an amount for each day. An underscore is a blank cell, and a
@@ -85,3 +86,36 @@ pub const two_period_crop: Text = crop_csv(["0,5,4", "6,9,3"])
 
 // One dry day in three weeks damages it, so its chance is all but certain.
 pub const frail_crop: Text = crop_csv(["0,20,1"])
+
+// These go with `three_aprils`, for a test that has its own dates.
+pub const april_outlook = "--season 4-4 --outlook 50/30/20"
+
+// The options that go with `three_aprils`. The last date needs May, which has no data.
+pub fn late_april(season: Str = "4-4", outlook: Str = "50/30/20") -> Text {
+  "--season {season} --outlook {outlook} --from 2027-04-28 --to 2027-04-30"
+}
+
+// The options that go with the Januaries.
+pub fn early_january(outlook: Str = "0/1/0") -> Text {
+  "--season 1-1 --outlook {outlook} --from 2028-01-05 --to 2028-01-07 --window 2 --min-pairs 5"
+}
+
+// What `early_january` prints if 2020 is the only year, and each date has this chance.
+pub fn january_report(chance: Str) -> CommandResult {
+  CommandResult {
+    stdout: """
+      Years classed as dry: none
+      Years classed as normal: 2020
+      Years classed as wet: none
+
+      Chance of a damaging dry spell (outlook: 0.00% dry, 100.00% normal, 0.00% wet)
+      planting    if dry  if normal  if wet  {"chance".pad_start(chance.size)}
+      2028-01-05       -  {chance.pad_start(9)}       -  {chance}
+      2028-01-06       -  {chance.pad_start(9)}       -  {chance}
+      2028-01-07       -  {chance.pad_start(9)}       -  {chance}
+
+      Safest 2-day window: 2028-01-05 to 2028-01-06 (highest chance {chance})
+
+      """,
+  }
+}
