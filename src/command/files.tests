@@ -76,3 +76,22 @@ test "a note may have several lines, or begin with the separator" with scenarios
     + "emergence,0,5,4,\"sandy soil,\nshallow roots\"\nflowering,6,9,3,\", see above\"\n"
   expect run_on(decimal_january("_"), crop_file, early_january()) == january_report("51.66%")
 }
+
+test "each file may have its own separator, with its columns and rows in any order" with scenarios {
+  amounts = "0 0 5,5 12,5 0 NA 0 3 0 8 20 4 0 0 null 0 6 0,9 0 9 15 0 NaN 0 2 0 7 11 0 0 1"
+  var rain = "\u{feff} Rain_MM |posto|DATE\r\n"
+  for at, amount in reverse amounts.words().list() {
+    rain.add("{amount}|Quixadá, CE|{at + 1}/1/2020\r\n")
+  }
+
+  crop_file = "dry_days\tstage\tfirst_day\tlast_day\r\n3\temergence\t0\t5\r\n"
+  expect run_on(rain, crop_file, early_january()) == january_report("15.51%")
+}
+
+test "a repeated date is reported ahead of a ditto mark below it" with scenarios {
+  rain = "date,rain_mm,observer\n2020-01-01,,Ana\n2020-01-02,0,Ana\n1/1/2020,3,Ana\n"
+    + "2020-01-03,0,\"\n2020-01-04,5,\"\n"
+  options = "--season 1-1 --outlook 0/1/0 --from 2028-01-05 --to 2028-01-07 --min-pairs 5"
+  expect refusal(run_on(rain, six_day_crop, options))
+    == "dryspell: rain.csv: line 4: 2020-01-01 is already on line 2"
+}

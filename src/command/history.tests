@@ -3,6 +3,7 @@ import server/scenarios { CommandResult }
 import ../main { run_on, sections_of }
 import ./samples {
   crop_csv, late_april, rain_csv, repeating, six_day_crop, three_aprils, two_day_crop,
+  whole_mm_january_amounts,
 }
 
 test "--history counts each date's years, and each year's dates in the window" with scenarios {
@@ -370,4 +371,44 @@ test "a replay may begin before the calendar does, or after it ends" with scenar
   options = "--season {month}-{month} --outlook 50/30/20 --from {date} --to {date}"
   ran = run_on(rain, six_day_crop, "{options} --history")
   expect ran.exit_code == 1 and ran.stdout.contains("\n{date}        {counts} ")
+}
+
+test "a window across the midpoint between two seasons has plantings a year apart in one row"
+    with scenarios {
+  options =
+    "--season 1-1 --outlook 0/1/0 --from 2028-07-30 --to 2028-08-02" + " --window 4 --min-pairs 1"
+  rain = rain_csv([
+    ("2019-07-28", "5 0 0 5 0 5 0 0 5"),
+    ("2020-01-01", whole_mm_january_amounts("0")),
+    ("2020-07-28", "5 5 0 0 0 5 5 0 0"),
+  ])
+  expect run_on(rain, crop_csv(["0,1,2"]), "{options} --history") == CommandResult {
+    stdout: """
+      Years classed as dry: none
+      Years classed as normal: 2020
+      Years classed as wet: none
+      Years left out for gaps: 2019 2021
+
+      Chance of a damaging dry spell (outlook: 0.00% dry, 100.00% normal, 0.00% wet)
+      planting    if dry  if normal  if wet  chance
+      2028-07-30       -     66.67%       -  66.67%
+      2028-07-31       -     22.22%       -  22.22%
+      2028-08-01       -     20.00%       -  20.00%
+      2028-08-02       -     20.00%       -  20.00%
+
+      Past years by planting date
+      planting    damaged  spared  unknown  at least  at most
+      2028-07-30        1       0        0   100.00%  100.00%
+      2028-07-31        1       0        0   100.00%  100.00%
+      2028-08-01        0       1        0     0.00%    0.00%
+      2028-08-02        0       1        0     0.00%    0.00%
+
+      Past years in the safest window
+      year  type    damaged  spared  unknown  first damage
+      2020  normal        2       2        0    2020-07-31
+
+      Safest 4-day window: 2028-07-30 to 2028-08-02 (highest chance 66.67%)
+
+      """,
+  }
 }

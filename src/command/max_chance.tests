@@ -2,8 +2,9 @@
 import server/scenarios { CommandResult }
 import ../main { run_on, sections_of }
 import ./samples {
-  april_outlook, crop_csv, early_january, frail_crop, late_april, rainless_january, six_day_crop,
-  three_aprils, three_summers, two_day_crop, whole_mm_january,
+  april_outlook, crop_csv, early_january, frail_crop, late_april, rain_csv, rainless_january,
+  six_day_crop, three_aprils, three_summers, two_day_crop, whole_mm_january_amounts,
+  whole_mm_january,
 }
 
 // The rows of the section that --max-chance adds, or its line "none".
@@ -281,4 +282,38 @@ test "the heading's percent is rounded like a chance" with scenarios {
   )
   ran = run_on(three_aprils(), two_day_crop, "{late_april()} --max-chance {percent}")
   expect ran.stdout.contains("\nRecommended dates (chance at most {shown})\n")
+}
+
+test "an excluded date keeps its exact chance, and ends a stretch even at 100%" with scenarios {
+  rain =
+    rain_csv([("2020-01-01", whole_mm_january_amounts("0")), ("2020-02-01", "0 4 4 0 0 5 6 0 7")])
+  options = "--season 1-1 --outlook 0/1/0 --from 2028-01-27 --to 2028-01-30 --window 2"
+    + " --min-pairs 5 --exact --max-chance 100"
+  expect run_on(rain, crop_csv(["0,3,2"]), options) == CommandResult {
+    stdout: """
+      Years classed as dry: none
+      Years classed as normal: 2020
+      Years classed as wet: none
+
+      Chance of a damaging dry spell (outlook: 0.00% dry, 100.00% normal, 0.00% wet)
+      planting    if dry  if normal  if wet  chance
+      2028-01-27       -     59.54%       -  59.54%
+      2028-01-28       -     59.54%       -  59.54%
+      2028-01-29       -     51.83%       -  51.83%  excluded: 4 pairs after a dry day in February of normal years
+      2028-01-30       -     44.29%       -  44.29%  excluded: 4 pairs after a dry day in February of normal years
+
+      Exact chances
+      2028-01-27  13889/23328
+      2028-01-28  13889/23328
+      2028-01-29  26869/51840  excluded
+      2028-01-30  4783/10800  excluded
+
+      Recommended dates (chance at most 100.00%)
+      from        to          days  highest chance
+      2028-01-27  2028-01-28     2          59.54%
+
+      Safest 2-day window: 2028-01-27 to 2028-01-28 (highest chance 59.54%)
+
+      """,
+  }
 }

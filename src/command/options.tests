@@ -1,7 +1,9 @@
 // Which options are refused.
 import server/scenarios
 import ../main { refusal, run_on }
-import ./samples { april_outlook, crop_csv, late_april, three_aprils, two_day_crop }
+import ./samples {
+  april_outlook, crop_csv, late_april, rain_csv, six_day_crop, three_aprils, two_day_crop,
+}
 
 // Why these options are refused, with files that have no mistake.
 fn complaint(options: Str) -> Text { refusal(run_on(three_aprils(), two_day_crop, options)) }
@@ -47,4 +49,10 @@ test "the crop's last sensitive day may be the calendar's last day, and no later
   expect ran.exit_code == 1 and ran.stdout.contains("\n9999-12-22 ")
   expect refusal(run_on(three_aprils(), crop_file, "{options} --to 9999-12-23"))
     == "dryspell: the crop's last sensitive day is after the year 9999"
+}
+
+test "a --window that's too long is reported ahead of a mistake in a file" with scenarios {
+  options = "--season 1-1 --outlook 0/1/0 --from 2028-01-05 --to 2028-01-07 --window 4"
+  expect refusal(run_on(rain_csv([("2020-01-01", "-1")]), six_day_crop, options))
+    == "dryspell: --window is longer than --from to --to"
 }

@@ -63,10 +63,7 @@ pub fn three_summers() -> Text {
 
 // Three different records of January 2020. In the first two, the 15th is on line 16.
 pub fn whole_mm_january(fifteenth: Str) -> Text {
-  rain_csv([
-    ("2020-01-01", "0 0 5 12 0 0 0 3 0 8 20 4 0 0 {fifteenth}"),
-    ("2020-01-16", "0 6 0 0 9 15 0 0 0 2 0 7 11 0 0 1"),
-  ])
+  rain_csv([("2020-01-01", whole_mm_january_amounts(fifteenth))])
 }
 
 pub fn decimal_january(fifteenth: Str) -> Text {
@@ -74,6 +71,11 @@ pub fn decimal_january(fifteenth: Str) -> Text {
 }
 
 pub fn rainless_january() -> Text { rain_csv([("2020-01-01", repeating("0", 31))]) }
+
+// Their amounts, for a record that has other months too.
+pub fn whole_mm_january_amounts(fifteenth: Str) -> Text {
+  "0 0 5 12 0 0 0 3 0 8 20 4 0 0 {fifteenth} 0 6 0 0 9 15 0 0 0 2 0 7 11 0 0 1"
+}
 
 pub fn decimal_january_amounts(fifteenth: Str) -> Text {
   "0.0 0.0 5.5 12.5 0.0 0.0 0.0 3.5 0.0 8.5 20.5 4.5 0.0 0.0 {fifteenth}"

@@ -2,8 +2,8 @@
 import server/scenarios { CommandResult }
 import ../main { run_on, warning }
 import ./samples {
-  brazilian, crop_csv, decimal_january, early_january, january_report, late_april, three_aprils,
-  two_day_crop, two_period_crop, with_column,
+  brazilian, crop_csv, decimal_january, early_january, january_report, late_april, six_day_crop,
+  three_aprils, two_day_crop, two_period_crop, whole_mm_january, with_column,
 }
 
 // Spellings with the same meaning match each other, and no others do.
@@ -77,4 +77,29 @@ test "a warning shows a code's stray space or line break, on one line" with scen
   (code, shown) = each((" 0.0", " 0.0"), ("0.0\r", `0.0\x0d`), ("0.0\n", `0.0\x0a`), (`\N`, `\N`))
   ran = run_on(decimal_january("_"), two_period_crop, "{early_january()} --missing '{code}'")
   expect ran.stderr == warning(shown)
+}
+
+test "999 and 999.0 each get a warning, and a repeated code or flag adds nothing" with scenarios {
+  options = "--season 1-1 --outlook 0/1/0 --from 2028-01-05 --to 2028-01-06 --window 2"
+    + " --min-pairs 5 --exact --exact --missing 999 --missing 999.0 --missing 999"
+  expect run_on(whole_mm_january("0"), six_day_crop, options) == CommandResult {
+    stdout: """
+      Years classed as dry: none
+      Years classed as normal: 2020
+      Years classed as wet: none
+
+      Chance of a damaging dry spell (outlook: 0.00% dry, 100.00% normal, 0.00% wet)
+      planting    if dry  if normal  if wet  chance
+      2028-01-05       -     40.86%       -  40.86%
+      2028-01-06       -     40.86%       -  40.86%
+
+      Exact chances
+      2028-01-05  3088475/7558272
+      2028-01-06  3088475/7558272
+
+      Safest 2-day window: 2028-01-05 to 2028-01-06 (highest chance 40.86%)
+
+      """,
+    stderr: warning("999") + warning("999.0"),
+  }
 }
