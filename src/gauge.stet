@@ -1,8 +1,9 @@
 // Reads the daily record of a rain gauge.
 import time { Date, Month }
+import ./number { Number }
 import ./sheet { Mistake, mistake_on }
 
-pub type Millimeters = sheet.Number where it >= 0
+pub type Millimeters = Number where it >= 0
 
 // A day whose reading is missing has no entry, so it has no amount that could be taken for dry.
 pub type Readings = Map<Date, Millimeters>
@@ -73,7 +74,7 @@ fn missing_days(readings: Readings, month: Month) -> Int {
 // It's none if the reading is missing.
 fn parse_reading(line: Int, cell: Str, codes: [Text], max_mm: Millimeters) -> Millimeters? {
   claim (succeeds and result is none) == is_missing(cell, codes)
-  claim if not is_missing(cell, codes) and sheet.number(cell) is some(amount) {
+  claim if not is_missing(cell, codes) and number.parse(cell) is some(amount) {
     if 0 <= amount <= max_mm { succeeds and result is some(rain) and rain == amount } else { fails }
   }
 
@@ -90,13 +91,13 @@ fn parse_reading(line: Int, cell: Str, codes: [Text], max_mm: Millimeters) -> Mi
 }
 
 fn is_above(cell: Str, limit: Millimeters) -> Bool {
-  if sheet.number(cell) is some(amount) { return amount > limit }
+  if number.parse(cell) is some(amount) { return amount > limit }
 
   // A number that doesn't fit, such as 1e30, is refused either way. This only picks its message.
   cell.replace(",", ".").to_float() is some(rough) and rough > F64(limit)
 }
 
-pub fn parse_amount(text: Str) -> Millimeters? { Millimeters.of(try sheet.number(text)) }
+pub fn parse_amount(text: Str) -> Millimeters? { Millimeters.of(try number.parse(text)) }
 
 fn parse_date(text: Str) -> Date? {
   [day, month, year] = text.split('/').list() else return Date.parse(text)
@@ -109,7 +110,7 @@ fn is_missing(cell: Str, codes: [Text]) -> Bool {
 
 // A code matches by value too, so that 999 finds 999.0.
 fn matches(code: Str, cell: Str) -> Bool {
-  code == cell or (sheet.number(code) is some(value) and sheet.number(cell) == value)
+  code == cell or (number.parse(code) is some(value) and number.parse(cell) == value)
 }
 
 // Each code that matches none of the cells, once, in the order given.

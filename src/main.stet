@@ -6,6 +6,7 @@ import time { Date }
 import ./crop
 import ./gauge
 import ./history { History }
+import ./number { Number }
 import ./outlook { Outlook }
 import ./planting { MinPairs, Model }
 import ./replay { Replayer }
@@ -20,7 +21,7 @@ import ./years { Percent }
 const default_window_days = 10
 
 type WindowDays = Int where it >= 1
-type Threshold = sheet.Number where it > 0
+type Threshold = Number where it > 0
 
 // Prints each planting date's chance of a damaging dry spell, and the safest window to plant in.
 data Options {

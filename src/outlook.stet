@@ -2,11 +2,11 @@
 part proofs/outlook
 
 import ./fraction { Fraction, natural }
+import ./number { Number }
 import ./ratio { Ratio }
-import ./sheet
 import ./years { YearType }
 
-pub type Weight = sheet.Number where it >= 0
+pub type Weight = Number where it >= 0
 
 // Only the proportions matter, so percentages and fractions of 1 both work.
 pub data Outlook { dry: Weight, normal: Weight, wet: Weight } where dry > 0 or normal > 0 or wet > 0
@@ -25,7 +25,7 @@ pub Outlook is FromText {
   }
 }
 
-fn parse_weight(text: Str) -> Weight? { Weight.of(try sheet.number(text)) }
+fn parse_weight(text: Str) -> Weight? { Weight.of(try number.parse(text)) }
 
 pub fn Outlook.weight(self, year_type: YearType) -> Weight {
   claim if year_type == :dry { result == @dry }

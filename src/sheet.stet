@@ -128,8 +128,3 @@ fn is_at_cell_end(rest: [u8], separator: csv.Separator) -> Bool {
 pub fn mistake_on(line: Int, problem: Str) -> Mistake {
   Mistake { message: "line {line}: {problem}" }
 }
-
-pub type Number = Decimal(6)
-
-// Reads 12.5 or 12,5. A number with too many places is refused, and never rounded.
-pub fn number(text: Str) -> Number? { Number.read(text.replace(",", ".")) }

@@ -1,11 +1,11 @@
 // Finds the runs of planting dates whose risk is acceptable.
 import ./fraction { Fraction }
+import ./number { Number }
 import ./ratio
-import ./sheet
 import ./window { is_certain, is_worst }
 
 // It's a percent.
-pub type MaxChance = sheet.Number where 0 <= it <= 100
+pub type MaxChance = Number where 0 <= it <= 100
 
 // The dates at the positions `start..end`, and the highest of their chances.
 pub data Stretch { start: Size, end: Size, worst: Fraction }

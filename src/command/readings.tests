@@ -1,7 +1,7 @@
 // Which cells are rain and which are gaps: --missing, --max-mm and zeros that were never written.
 import server/scenarios { CommandResult }
 import ../main { refusal, run_on, warning }
-import ../sheet
+import ../number { Number }
 import ./samples {
   decimal_january_amounts, early_january, january_report, late_april, rain_csv, repeating,
   six_day_crop, three_aprils, two_day_crop, two_period_crop, whole_mm_january,
@@ -23,7 +23,7 @@ fn run_with_rainy_decembers(christmas_eve: Str) -> CommandResult {
   run_on(rain, two_period_crop, early_january(outlook: "1/0/1"))
 }
 
-type Amount = sheet.Number where 0 < it <= 1_000_000
+type Amount = Number where 0 < it <= 1_000_000
 
 test "a reading that --missing names is left out, just as a blank one is" with scenarios {
   options = "{late_april()} --counts --exact --min-pairs 5"
@@ -76,8 +76,8 @@ test "an amount is a gap if --missing names it, and else rain up to --max-mm and
   is_left_out: Bool,
 ) with scenarios {
   has_option = each(false, true)
-  limit: sheet.Number = if has_option { max_mm } else { 700 }
-  amount: sheet.Number = each(limit, limit + 0.000001, drawn)
+  limit: Number = if has_option { max_mm } else { 700 }
+  amount: Number = each(limit, limit + 0.000001, drawn)
   var options = "{late_april()} --counts"
   if has_option { options += " --max-mm {limit}" }
   if is_named { options += " --missing {amount}" }
