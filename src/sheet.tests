@@ -165,3 +165,14 @@ test "a mistake above a ditto mark is reported first" {
   )
   expect listed("a,b,x\n{row}\n3,4,\"\n5,6,\"\n") == "line 2: {problem}"
 }
+
+test "one byte order mark is stepped over, and a second is part of the first name" {
+  expect listed("\u{feff}a;b\n1;2\n") == "2:1/2"
+  expect listed("\u{feff}\u{feff}a;b\n1;2\n") == "the first row has no column named a"
+  expect listed("\u{feff}a;x\"\n1;2\n") == "line 1: an unquoted cell contains a quote"
+  expect ditto_line("\u{feff}\n\";a;b\n\";1;2\n") == 2
+}
+
+test "a stray quote is reported ahead of a ditto mark later in its row" {
+  expect listed("a,b,x\n1,2\",\"\n3,4,\"\n") == "line 2: an unquoted cell contains a quote"
+}
