@@ -107,8 +107,7 @@ fn run(options: Options) -> Outcome {
     past = History { replayer, season: options.season, year_types }
     sections.push(report.past_by_date(dates.map(date => past.of_date(date, options.outlook))))
     if advice.recommendation is :plant(window) {
-      safest = dates[window.start..window.start + window_days]
-      sections.push(report.past_in_window(options.season, past.by_year(safest)))
+      sections.push(report.past_in_window(options.season, past.by_year(window.among(dates))))
     }
   }
 
@@ -116,7 +115,7 @@ fn run(options: Options) -> Outcome {
     sections.push(report.recommended_dates(dates, advice.stretches(max_chance), max_chance))
   }
 
-  sections.push(report.recommendation(advice.assessments, advice.recommendation, window_days))
+  sections.push(report.recommendation(dates, advice.recommendation, window_days))
   Outcome {
     text: sections.join("\n"),
     has_recommendation: advice.recommendation is :plant(_),

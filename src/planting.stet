@@ -6,10 +6,11 @@ import ./crop { Crop }
 import ./fraction { Fraction, is_less }
 import ./outlook { Outlook }
 import ./ratio { Ratio }
+import ./span { Span, is_certain }
 import ./spell { Day, Odds }
-import ./stretch { MaxChance, Stretch }
+import ./stretch { MaxChance }
 import ./transitions { Counts, Pair, Weather }
-import ./window { Recommendation, is_certain }
+import ./window { Recommendation }
 import ./years { YearType }
 
 pub type MinPairs = Int where it >= 1
@@ -45,6 +46,9 @@ pub fn Model.advise(self, dates: [Date], window_days: Int) -> Advice {
 
   // A year type's own chance is given if it has weight, and needs no empty sample.
   claim every assessment in result.assessments { @has_known_types(assessment) }
+
+  // The window has as many dates as were asked for.
+  claim if result.recommendation is :plant(chosen) { chosen.end == chosen.start + window_days }
 
   // No recommended date has too little data, or a chance above the one that's given for the window.
   claim if result.recommendation is :plant(chosen) {
@@ -105,7 +109,7 @@ pub fn Model.advise(self, dates: [Date], window_days: Int) -> Advice {
   Advice { assessments, recommendation: window.recommend(trusted, window_days) }
 }
 
-pub fn Advice.stretches(self, max_chance: MaxChance) -> List<Stretch> {
+pub fn Advice.stretches(self, max_chance: MaxChance) -> List<Span> {
   // Nobody is told to plant on a date that's excluded, of certain damage or above the limit.
   claim every each in result {
     every at in each.start..each.end {

@@ -1,12 +1,13 @@
 // Puts the results into words and tables.
-import time
+import time { Date }
 import unicode
 import ./fraction { Fraction }
 import ./history { DateSummary, Tally, YearSummary }
 import ./outlook { Outlook }
 import ./planting { Assessment, Sample }
 import ./season { Season }
-import ./stretch { MaxChance, Stretch }
+import ./span { Span }
+import ./stretch { MaxChance }
 import ./transitions { Counts }
 import ./window { Recommendation }
 import ./years { YearType, YearTypes }
@@ -105,24 +106,23 @@ fn tally_cells(tally: Tally) -> List<Text> {
   ["{tally.damaged}", "{tally.spared}", "{tally.unknown}"]
 }
 
-pub fn recommended_dates(dates: [time.Date], stretches: [Stretch], max_chance: MaxChance) -> Text {
+pub fn recommended_dates(dates: [Date], stretches: [Span], max_chance: MaxChance) -> Text {
   heading = "Recommended dates (chance at most {stretch.as_fraction(max_chance).percent_text()})\n"
   if stretches.is_empty() { return heading + "none\n" }
 
   var rows: List<List<Text>> = [["from", "to", "days", "highest chance"]]
   for each in stretches {
-    (first, last) = (dates[each.start], dates[each.end - 1])
-    rows.push(["{first}", "{last}", "{each.end - each.start}", each.worst.percent_text()])
+    (first, last) = first_and_last(each.among(dates))
+    rows.push(["{first}", "{last}", "{each.size()}", each.worst.percent_text()])
   }
 
   heading + unicode.format_table(rows, [:left, :left, :right, :right])
 }
 
-pub fn recommendation(assessments: [Assessment], recommended: Recommendation, length: Int) -> Text {
+pub fn recommendation(dates: [Date], recommended: Recommendation, length: Int) -> Text {
   match recommended {
     :plant(window) => {
-      first = assessments[window.start].date
-      last = assessments[window.start + length - 1].date
+      (first, last) = first_and_last(window.among(dates))
       highest = window.worst.percent_text()
       "Safest {length}-day window: {first} to {last} (highest chance {highest})\n"
     }
@@ -131,3 +131,5 @@ pub fn recommendation(assessments: [Assessment], recommended: Recommendation, le
     :certain_damage => "No recommendation: every {length}-day window with enough data has a date of certain damage.\n"
   }
 }
+
+fn first_and_last(dates: [Date]) -> (Date, Date) { (dates[0], dates[dates.size - 1]) }

@@ -2,13 +2,10 @@
 import ./fraction { Fraction }
 import ./number { Number }
 import ./ratio
-import ./window { is_certain, is_worst }
+import ./span { Span, is_certain, is_certain_damage, is_worst }
 
 // It's a percent.
 pub type MaxChance = Number where 0 <= it <= 100
-
-// The dates at the positions `start..end`, and the highest of their chances.
-pub data Stretch { start: Size, end: Size, worst: Fraction }
 
 pub fn as_fraction(max_chance: MaxChance) -> Fraction {
   certain: MaxChance = 100
@@ -17,7 +14,7 @@ pub fn as_fraction(max_chance: MaxChance) -> Fraction {
 
 // Returns each whole run of acceptable dates, earliest first. A date that's excluded has none for
 // its chance.
-pub fn find_all(chances: [Fraction?], max_chance: MaxChance) -> List<Stretch> {
+pub fn find_all(chances: [Fraction?], max_chance: MaxChance) -> List<Span> {
   claim every at, chance in chances { covers(result, at) == should_recommend(chance, max_chance) }
   claim every each in result {
     is_worst(each.worst, chances, each.start, each.end - each.start)
@@ -25,7 +22,7 @@ pub fn find_all(chances: [Fraction?], max_chance: MaxChance) -> List<Stretch> {
 
   claim are_apart(result)
 
-  var stretches = List<Stretch>()
+  var stretches = List<Span>()
   for at in 0..chances.size {
     // `stretches` is the answer for the dates before this one.
     invariant every earlier in 0..at {
@@ -44,7 +41,7 @@ pub fn find_all(chances: [Fraction?], max_chance: MaxChance) -> List<Stretch> {
       last.end = at + 1
       if last.worst.is_below(chance) { last.worst = chance }
     } else {
-      stretches.push(Stretch { start: at, end: at + 1, worst: chance })
+      stretches.push(Span { start: at, end: at + 1, worst: chance })
     }
   }
 
@@ -55,7 +52,7 @@ pub fn find_all(chances: [Fraction?], max_chance: MaxChance) -> List<Stretch> {
 fn is_acceptable(chance: Fraction, max_chance: MaxChance) -> Bool {
   claim result == should_recommend(chance, max_chance)
 
-  not as_fraction(max_chance).is_below(chance) and chance.is_below(Fraction.of(1, 1))
+  not as_fraction(max_chance).is_below(chance) and not is_certain_damage(chance)
 }
 
 pub spec fn should_recommend(chance: Fraction?, max_chance: MaxChance) -> Bool {
@@ -67,12 +64,12 @@ pub spec fn is_within(chance: Fraction, max_chance: MaxChance) -> Bool {
   chance.value().is_at_most(ratio.of(max_chance.units, 100_000_000))
 }
 
-pub spec fn covers(stretches: [Stretch], at: Int) -> Bool {
+pub spec fn covers(stretches: [Span], at: Int) -> Bool {
   any each in stretches { each.start <= at < each.end }
 }
 
 // They're in order, with at least one date between any two.
-pub spec fn are_apart(stretches: [Stretch]) -> Bool {
+pub spec fn are_apart(stretches: [Span]) -> Bool {
   every later in 0..stretches.size {
     every earlier in 0..later { stretches[earlier].end < stretches[later].start }
   }

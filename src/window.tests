@@ -1,6 +1,7 @@
 fn chosen(percents: [Int?], length: Int) -> Text? {
   chances = percents.map(percent => percent.map(n => Fraction.of(n, 100)))
   window = try safest(chances, length)
+  expect window.size() == length
   "{window.start}: {window.worst.percent_text()}"
 }
 
