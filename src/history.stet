@@ -7,6 +7,7 @@ import ./outlook { Outlook }
 import ./ratio { Ratio }
 import ./replay { Replayer, Verdict }
 import ./season { Season }
+import ./window { Recommendation }
 import ./years { YearType, YearTypes }
 
 pub data History { replayer: Replayer, season: Season, year_types: YearTypes }
@@ -18,7 +19,17 @@ pub data DateSummary { date: Date, years: Tally, at_least: Fraction?, at_most: F
 
 pub data YearSummary { year: Int, year_type: YearType, dates: Tally, first_damage: Date? }
 
-pub fn History.of_date(self, date: Date, outlook: Outlook) -> DateSummary {
+// `in_window` is none if no window is recommended.
+pub data Past { by_date: List<DateSummary>, in_window: List<YearSummary>? }
+
+pub fn History.summarize(self, dates: [Date], outlook: Outlook, advised: Recommendation) -> Past {
+  Past {
+    by_date: dates.map(date => @of_date(date, outlook)),
+    in_window: if advised is :plant(window) { @by_year(window.among(dates)) } else { none },
+  }
+}
+
+fn History.of_date(self, date: Date, outlook: Outlook) -> DateSummary {
   spec classed = @year_types.keys()
   claim result.date == date
 
@@ -78,7 +89,7 @@ fn History.tally_of_type(self, year_type: YearType, date: Date) -> Tally {
 }
 
 // How these dates fared in each classed year, oldest first.
-pub fn History.by_year(self, dates: [Date]) -> List<YearSummary> {
+fn History.by_year(self, dates: [Date]) -> List<YearSummary> {
   claim result.map(row => row.year) == @year_types.keys().sorted()
   claim every row in result {
     @has_right_counts(row, dates) and @has_first_damage(row, dates)

@@ -3,14 +3,14 @@ import cli
 import io
 import system
 import time { Date }
-import ./crop
-import ./gauge
-import ./history { History }
+import ./crop { Crop }
+import ./gauge { Readings }
+import ./history { History, Past }
 import ./number { Number }
 import ./outlook { Outlook }
 import ./planting { MinPairs, Model }
 import ./replay { Replayer }
-import ./report
+import ./report { Acceptable, Findings }
 import ./season { Season }
 import ./sheet { Mistake }
 import ./stretch { MaxChance }
@@ -78,49 +78,36 @@ fn warn_unmatched(code: Str) {
   Log.line(system.unquoted_line("dryspell: warning: --missing \"{code}\" matches no cell"))
 }
 
+// The first mistake is the one that's reported, so the order of these steps matters.
 fn run(options: Options) -> Outcome {
   dates = options.from.through(options.to)
-  window_days = options.window else min(default_window_days, dates.size)
-  if window_days > dates.size {
+  window_days = window_days_among(dates, options.window)
+  record = load(options.rain, text => gauge.parse(text, options.missing, options.max_mm))
+  crop = load_crop(options.crop, last_planting: options.to)
+  findings = analyze(record.readings, crop, dates, window_days, options)
+  Outcome {
+    text: report.whole(findings, shows_counts: options.counts, shows_exact: options.exact),
+    has_recommendation: findings.advice.recommendation is :plant(_),
+    unmatched_codes: record.unmatched_codes,
+  }
+}
+
+fn window_days_among(dates: [Date], asked: WindowDays?) -> Int {
+  days = asked else min(default_window_days, dates.size)
+  if days > dates.size {
     fail Mistake { message: "--window is longer than --from to --to" }
   }
 
-  record = load(options.rain, text => gauge.parse(text, options.missing, options.max_mm))
-  readings = record.readings
-  planted = load(options.crop, text => crop.parse(text))
-  if options.to.plus_days(planted.last_sensitive_day()) is none {
+  days
+}
+
+fn load_crop(file: cli.File, last_planting: Date) -> Crop {
+  loaded = load(file, text => crop.parse(text))
+  if last_planting.plus_days(loaded.last_sensitive_day()) is none {
     fail Mistake { message: "the crop's last sensitive day is after the year 9999" }
   }
 
-  year_types = years.classify(readings, options.season, options.min_coverage)
-  counts = transitions.count(readings, options.season, year_types, options.wet_mm)
-  model = Model { counts, crop: planted, outlook: options.outlook, min_pairs: options.min_pairs }
-  advice = model.advise(dates, window_days)
-
-  left_out = years.left_out(readings, options.season, year_types)
-  var sections: List<Text> = [report.year_list(options.season, year_types, left_out)]
-  if options.counts { sections.push(report.pair_counts(model.counts)) }
-  sections.push(report.chances(advice.assessments, options.outlook))
-  if options.exact { sections.push(report.exact_chances(advice.assessments)) }
-  if options.history {
-    replayer = Replayer(Timeline(readings, options.wet_mm), model.crop)
-    past = History { replayer, season: options.season, year_types }
-    sections.push(report.past_by_date(dates.map(date => past.of_date(date, options.outlook))))
-    if advice.recommendation is :plant(window) {
-      sections.push(report.past_in_window(options.season, past.by_year(window.among(dates))))
-    }
-  }
-
-  if options.max_chance is some(max_chance) {
-    sections.push(report.recommended_dates(dates, advice.stretches(max_chance), max_chance))
-  }
-
-  sections.push(report.recommendation(dates, advice.recommendation, window_days))
-  Outcome {
-    text: sections.join("\n"),
-    has_recommendation: advice.recommendation is :plant(_),
-    unmatched_codes: record.unmatched_codes,
-  }
+  loaded
 }
 
 fn load<T: Owned>(file: cli.File, parse: fn(Str) -> T fails Mistake) -> T {
@@ -129,5 +116,41 @@ fn load<T: Owned>(file: cli.File, parse: fn(Str) -> T fails Mistake) -> T {
   // The columns that matter are ASCII, so the others may be in any encoding, such as Latin-1.
   parse(bytes.utf8_lossy()) catch mistake {
     fail Mistake { message: "{file.text()}: {mistake.message}" }
+  }
+}
+
+// Works out all that the report says. Every mistake has been refused by now.
+fn analyze(
+  readings: Readings,
+  crop: Crop,
+  dates: [Date],
+  window_days: Int,
+  options: Options,
+) -> Findings {
+  (season, outlook) = (options.season, options.outlook)
+  year_types = years.classify(readings, season, options.min_coverage)
+  counts = transitions.count(readings, season, year_types, options.wet_mm)
+  advice = Model { counts, crop, outlook, min_pairs: options.min_pairs }.advise(dates, window_days)
+
+  var past: Past? = none
+  if options.history {
+    replayer = Replayer(Timeline(readings, options.wet_mm), crop)
+    past = History { replayer, season, year_types }.summarize(dates, outlook, advice.recommendation)
+  }
+
+  Findings {
+    season,
+    outlook,
+    dates,
+    window_days,
+    year_types,
+    left_out: years.left_out(readings, season, year_types),
+    counts,
+    advice,
+    past,
+    acceptable: options.max_chance.map(max_chance => Acceptable {
+      max_chance,
+      stretches: advice.stretches(max_chance),
+    }),
   }
 }

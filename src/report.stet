@@ -2,9 +2,9 @@
 import time { Date }
 import unicode
 import ./fraction { Fraction }
-import ./history { DateSummary, Tally, YearSummary }
+import ./history { DateSummary, Past, Tally, YearSummary }
 import ./outlook { Outlook }
-import ./planting { Assessment, Sample }
+import ./planting { Advice, Assessment, Sample }
 import ./season { Season }
 import ./span { Span }
 import ./stretch { MaxChance }
@@ -12,7 +12,41 @@ import ./transitions { Counts }
 import ./window { Recommendation }
 import ./years { YearType, YearTypes }
 
-pub fn year_list(season: Season, year_types: YearTypes, left_out: [Int]) -> Text {
+pub data Findings {
+  season: Season,
+  outlook: Outlook,
+  dates: List<Date>,
+  window_days: Int,
+  year_types: YearTypes,
+  left_out: List<Int>,  // The years that have readings, but no type.
+  counts: Counts,
+  advice: Advice,
+  past: Past?,              // It's only there with --history.
+  acceptable: Acceptable?,  // It's only there with --max-chance.
+}
+
+pub data Acceptable { max_chance: MaxChance, stretches: List<Span> }
+
+// The report's sections in order, with a blank line between each two.
+pub fn whole(found: Findings, shows_counts: Bool, shows_exact: Bool) -> Text {
+  var sections: List<Text> = [year_list(found.season, found.year_types, found.left_out)]
+  if shows_counts { sections.push(pair_counts(found.counts)) }
+  sections.push(chances(found.advice.assessments, found.outlook))
+  if shows_exact { sections.push(exact_chances(found.advice.assessments)) }
+  if found.past is some(past) {
+    sections.push(past_by_date(past.by_date))
+    if past.in_window is some(summaries) { sections.push(past_in_window(found.season, summaries)) }
+  }
+
+  if found.acceptable is some(acceptable) {
+    sections.push(recommended_dates(found.dates, acceptable.stretches, acceptable.max_chance))
+  }
+
+  sections.push(recommendation(found.dates, found.advice.recommendation, found.window_days))
+  sections.join("\n")
+}
+
+fn year_list(season: Season, year_types: YearTypes, left_out: [Int]) -> Text {
   var text = ""
   for year_type in YearType.all {
     members = year_types.keys().filter(year => year_types.get(year) == year_type)
@@ -31,7 +65,7 @@ fn year_line(title: Str, season: Season, members: [Int]) -> Text {
   "{title}: {if names.is_empty() { "none" } else { names.join(" ") }}\n"
 }
 
-pub fn pair_counts(counts: Counts) -> Text {
+fn pair_counts(counts: Counts) -> Text {
   var rows: List<List<Text>> = [["years", "month", "dry>dry", "dry>wet", "wet>dry", "wet>wet"]]
   for year_type in YearType.all {
     for month in 1..=12 {
@@ -45,7 +79,7 @@ pub fn pair_counts(counts: Counts) -> Text {
   "Pairs of days\n" + unicode.format_table(rows, [:left, :left, :right, :right, :right, :right])
 }
 
-pub fn chances(assessments: [Assessment], outlook: Outlook) -> Text {
+fn chances(assessments: [Assessment], outlook: Outlook) -> Text {
   var rows: List<List<Text>> = [["planting", "if dry", "if normal", "if wet", "chance"]]
   for assessment in assessments {
     var row: List<Text> = ["{assessment.date}"]
@@ -69,7 +103,7 @@ fn describe(sample: Sample) -> Text {
   "{pairs}{after} in {month} of {sample.year_type.name} years"
 }
 
-pub fn exact_chances(assessments: [Assessment]) -> Text {
+fn exact_chances(assessments: [Assessment]) -> Text {
   var text = "Exact chances\n"
   for assessment in assessments {
     mark = if assessment.shortage is none { "" } else { "  excluded" }
@@ -79,7 +113,7 @@ pub fn exact_chances(assessments: [Assessment]) -> Text {
   text
 }
 
-pub fn past_by_date(summaries: [DateSummary]) -> Text {
+fn past_by_date(summaries: [DateSummary]) -> Text {
   var rows: List<List<Text>> = [["planting", "damaged", "spared", "unknown", "at least", "at most"]]
   for summary in summaries {
     shares = [summary.at_least, summary.at_most].map(share => percent(share))
@@ -90,7 +124,7 @@ pub fn past_by_date(summaries: [DateSummary]) -> Text {
     + unicode.format_table(rows, [:left, :right, :right, :right, :right, :right])
 }
 
-pub fn past_in_window(season: Season, summaries: [YearSummary]) -> Text {
+fn past_in_window(season: Season, summaries: [YearSummary]) -> Text {
   var rows: List<List<Text>> = [["year", "type", "damaged", "spared", "unknown", "first damage"]]
   for summary in summaries {
     labels: List<Text> = [season.year_name(summary.year), summary.year_type.name]
@@ -106,7 +140,7 @@ fn tally_cells(tally: Tally) -> List<Text> {
   ["{tally.damaged}", "{tally.spared}", "{tally.unknown}"]
 }
 
-pub fn recommended_dates(dates: [Date], stretches: [Span], max_chance: MaxChance) -> Text {
+fn recommended_dates(dates: [Date], stretches: [Span], max_chance: MaxChance) -> Text {
   heading = "Recommended dates (chance at most {stretch.as_fraction(max_chance).percent_text()})\n"
   if stretches.is_empty() { return heading + "none\n" }
 
@@ -119,7 +153,7 @@ pub fn recommended_dates(dates: [Date], stretches: [Span], max_chance: MaxChance
   heading + unicode.format_table(rows, [:left, :left, :right, :right])
 }
 
-pub fn recommendation(dates: [Date], recommended: Recommendation, length: Int) -> Text {
+fn recommendation(dates: [Date], recommended: Recommendation, length: Int) -> Text {
   match recommended {
     :plant(window) => {
       (first, last) = first_and_last(window.among(dates))
