@@ -1,5 +1,6 @@
 // Each planting date's chance of a damaging spell, and whether there's enough data to trust it.
-part proofs/planting
+// specs/planting.stet defines the terms that the claims here use.
+part specs/planting, proofs/planting
 
 import time { Date, Month }
 import ./crop { Crop }
@@ -109,182 +110,6 @@ pub fn Model.advise(self, dates: [Date], window_days: Int) -> Advice {
   Advice { assessments, recommendation: window.recommend(trusted, window_days) }
 }
 
-pub fn Advice.stretches(self, max_chance: MaxChance) -> List<Span> {
-  // Nobody is told to plant on a date that's excluded, of certain damage or above the limit.
-  claim every each in result {
-    every at in each.start..each.end {
-      at < @assessments.size
-        and @assessments[at].shortage is none
-        and not is_certain(@assessments[at].chance)
-        and @assessments[at].chance is some(chance)
-        and stretch.is_within(chance, max_chance)
-    }
-  }
-
-  // Every other date is recommended.
-  claim every at, assessment in @assessments {
-    if assessment.shortage is none and stretch.should_recommend(assessment.chance, max_chance) {
-      stretch.covers(result, at)
-    }
-  }
-
-  // A stretch gives the chance of one of its own dates, and none of them has a higher one.
-  claim every each in result {
-    (any at in each.start..each.end { @assessments[at].chance == each.worst })
-      and every at in each.start..each.end {
-        @assessments[at].chance is some(chance) and not is_less(each.worst, chance)
-      }
-  }
-
-  claim stretch.are_apart(result)
-
-  stretch.find_all(@assessments.map(assessment => assessment.trusted_chance()), max_chance)
-}
-
-// Whichever chances an assessment gives are exact, whether or not its date is excluded.
-spec fn Model.has_right_chances(self, assessment: Assessment) -> Bool {
-  if assessment.chance is some(chance) and not chance.value().equals(@chance(assessment.date)) {
-    return false
-  }
-
-  every year_type, chance in assessment.by_type {
-    chance.value().equals(@chance_from(year_type, assessment.date, 0, 0))
-  }
-}
-
-spec fn is_probability(chance: Fraction?) -> Bool {
-  known = chance else return true
-  known.value().is_between(ratio.of(0, 1), ratio.of(1, 1))
-}
-
-// What a planting date's chance means.
-spec fn Model.chance(self, planted: Date) -> Ratio {
-  @outlook.weighted(
-    @chance_from(:dry, planted, 0, 0),
-    @chance_from(:normal, planted, 0, 0),
-    @chance_from(:wet, planted, 0, 0),
-  )
-}
-
-// The chance of damage on the day that's `age` days after planting, or later, if the `run` days
-// before it were dry. The first spell settles it, so a second can't be counted. The month only
-// sets the odds, so it can't end a run.
-spec fn Model.chance_from(self, year_type: YearType, planted: Date, age: Int, run: Int) -> Ratio {
-  decreases @crop.periods.sum(period => period.last_day) + 1 - age
-
-  if @is_safe(age, run) { return ratio.of(0, 1) }
-  month = month_at(planted, age)
-  dry = @pairs_for(year_type, month, age, run, :dry)
-  wet = @pairs_for(year_type, month, age, run, :wet)
-
-  // Weather that never comes adds 0 times 1, even if what would follow it is unknown.
-  if_dry = if @is_harmed(age, run + 1) or dry == 0 {
-    ratio.of(1, 1)
-  } else {
-    @chance_from(year_type, planted, age + 1, run + 1)
-  }
-
-  if_wet = if wet == 0 { ratio.of(1, 1) } else { @chance_from(year_type, planted, age + 1, 0) }
-  ratio.of(dry, dry + wet).times(if_dry).plus(ratio.of(wet, dry + wet).times(if_wet))
-}
-
-spec fn month_at(planted: Date, age: Int) -> Month {
-  time.date_of_epoch_day(time.epoch_day(planted) + age).month
-}
-
-spec fn Model.is_harmed(self, age: Int, run: Int) -> Bool {
-  any period in @crop.periods {
-    period.first_day <= age <= period.last_day and run >= period.dry_days
-  }
-}
-
-// Whether each period is over, or ends too soon for this run or a later one to harm it.
-spec fn Model.is_safe(self, age: Int, run: Int) -> Bool {
-  every period in @crop.periods {
-    period.last_day < age or period.last_day < age - run + period.dry_days - 1
-  }
-}
-
-// How many of the pairs that a day goes by ended in this weather. The planting day goes by all of
-// its month's pairs, and a later day by those that began as it does.
-spec fn Model.pairs_for(
-  self,
-  year_type: YearType,
-  month: Month,
-  age: Int,
-  run: Int,
-  after: Weather,
-) -> Int {
-  from_dry = @counts.of(Pair { year_type, month, before: :dry, after })
-  from_wet = @counts.of(Pair { year_type, month, before: :wet, after })
-  if age == 0 { from_dry + from_wet } else if run > 0 { from_dry } else { from_wet }
-}
-
-spec fn Model.has_enough_data(self, planted: Date) -> Bool {
-  every sample: Sample {
-    if @depends_on(planted, sample) { sample.pairs >= @min_pairs }
-  }
-}
-
-spec fn Model.is_trusted_window(self, dates: [Date], start: Int, length: Int) -> Bool {
-  0 <= start <= dates.size - length
-    and every at in start..start + length { @has_enough_data(dates[at]) }
-}
-
-spec fn Model.depends_on(self, planted: Date, sample: Sample) -> Bool {
-  @outlook.weight(sample.year_type) > 0 and @is_needed_from(sample, planted, 0, 0)
-}
-
-// Whether the weather can lead from here to a day that goes by this sample, with the crop neither
-// harmed nor safe yet.
-spec fn Model.is_needed_from(self, sample: Sample, planted: Date, age: Int, run: Int) -> Bool {
-  decreases @crop.periods.sum(period => period.last_day) + 1 - age
-
-  if @is_safe(age, run) { return false }
-  month = month_at(planted, age)
-  dry = @pairs_for(sample.year_type, month, age, run, :dry)
-  wet = @pairs_for(sample.year_type, month, age, run, :wet)
-  (sample.month == month and sample.pairs == dry + wet and is_day_before(sample.before, age, run))
-    or (dry > 0
-      and not @is_harmed(age, run + 1)
-      and @is_needed_from(sample, planted, age + 1, run + 1))
-    or (wet > 0 and @is_needed_from(sample, planted, age + 1, 0))
-}
-
-spec fn is_day_before(before: Weather?, age: Int, run: Int) -> Bool {
-  weather = before else return age == 0
-  age != 0 and (weather == :dry) == (run > 0)
-}
-
-spec fn Model.has_known_types(self, assessment: Assessment) -> Bool {
-  every year_type: YearType {
-    assessment.by_type.has(year_type)
-      == (@outlook.weight(year_type) > 0 and @has_odds(year_type, assessment.date, 0, 0))
-  }
-}
-
-spec fn Model.has_odds(self, year_type: YearType, planted: Date, age: Int, run: Int) -> Bool {
-  every sample: Sample {
-    if sample.year_type == year_type and @is_needed_from(sample, planted, age, run) {
-      sample.pairs > 0
-    }
-  }
-}
-
-spec fn Model.is_explained(self, assessment: Assessment) -> Bool {
-  sample = assessment.shortage else return assessment.chance is not none
-  @depends_on(assessment.date, sample)
-    and sample.pairs < @min_pairs
-    and (assessment.chance is none) == (sample.pairs == 0)
-    and every other: Sample {
-      if @depends_on(assessment.date, other) { sample.pairs <= other.pairs }
-    }
-}
-
-fn Assessment.trusted_chance(self) -> Fraction? {
-  if @shortage is none { @chance } else { none }
-}
-
 fn Model.assess(self, date: Date) -> Assessment {
   require date.plus_days(@crop.last_sensitive_day()) is not none
   claim result.date == date
@@ -307,7 +132,9 @@ fn Model.assess(self, date: Date) -> Assessment {
     }
 
     // Each chance so far is the one that the calendar gives.
-    invariant every each, known in by_type { known.value().equals(@chance_from(each, date, 0, 0)) }
+    invariant every each, known in by_type {
+      known.value().equals(@defined_chance_from(each, date, 0, 0))
+    }
 
     if @outlook.weight(year_type) == 0 { continue }
     samples = @needed_samples(year_type, months, proof_only(date))
@@ -330,6 +157,13 @@ fn Model.assess(self, date: Date) -> Assessment {
 
 // The samples whose odds a date's chance rests on. `months` has the month of each day from planting
 // on.
+//
+// It goes through those days, and keeps each length of dry run that can lead up to the day with the
+// crop unharmed. A run that can no longer end in damage is dropped. Any other needs the sample that
+// it goes by on that day, which also says what can follow:
+// - If some of its pairs end dry, the run grows by a day, unless that harms the crop.
+// - If some end wet, a run of 0 leads up to the next day. That's added once for all the runs.
+// Weather that never came leads nowhere, so the samples that lie beyond it aren't needed.
 fn Model.needed_samples(
   self,
   year_type: YearType,
@@ -345,6 +179,8 @@ fn Model.needed_samples(
   var runs: List<Size> = [0]  // The dry runs that an unharmed crop can have behind it.
   for age, month in months {
     invariant every sample in samples { sample.year_type == year_type }
+
+    // Each needed sample has been found, or lies ahead of one of the runs.
     invariant every sample: Sample {
       if sample.year_type == year_type {
         @is_needed_from(sample, planted, 0, 0)
@@ -355,6 +191,7 @@ fn Model.needed_samples(
     damaging_run = @crop.damaging_run(age)
     var next = List<Size>(), can_rain = false
     for at, run in runs {
+      // The same holds partway through the day, when some of the runs have moved on to the next.
       invariant every sample: Sample {
         if sample.year_type == year_type {
           @is_needed_from(sample, planted, 0, 0)
@@ -408,4 +245,40 @@ fn Model.pairs(self, year_type: YearType, month: Month, before: Weather?) -> (Si
   (dry_dry, dry_wet) = @counts.following(year_type, month, :dry)
   (wet_dry, wet_wet) = @counts.following(year_type, month, :wet)
   (dry_dry + wet_dry, dry_wet + wet_wet)
+}
+
+pub fn Advice.stretches(self, max_chance: MaxChance) -> List<Span> {
+  // Nobody is told to plant on a date that's excluded, of certain damage or above the limit.
+  claim every each in result {
+    every at in each.start..each.end {
+      at < @assessments.size
+        and @assessments[at].shortage is none
+        and not is_certain(@assessments[at].chance)
+        and @assessments[at].chance is some(chance)
+        and stretch.is_within(chance, max_chance)
+    }
+  }
+
+  // Every other date is recommended.
+  claim every at, assessment in @assessments {
+    if assessment.shortage is none and stretch.should_recommend(assessment.chance, max_chance) {
+      stretch.covers(result, at)
+    }
+  }
+
+  // A stretch gives the chance of one of its own dates, and none of them has a higher one.
+  claim every each in result {
+    (any at in each.start..each.end { @assessments[at].chance == each.worst })
+      and every at in each.start..each.end {
+        @assessments[at].chance is some(chance) and not is_less(each.worst, chance)
+      }
+  }
+
+  claim stretch.are_apart(result)
+
+  stretch.find_all(@assessments.map(assessment => assessment.trusted_chance()), max_chance)
+}
+
+fn Assessment.trusted_chance(self) -> Fraction? {
+  if @shortage is none { @chance } else { none }
 }

@@ -1,5 +1,5 @@
 // Why the days that `Model.days` lists, and the weights that `spell` gives them, are
-// `Model.chance`.
+// `Model.defined_chance`.
 part of planting
 
 // Whether `months` has the month of each day from planting to the last sensitive day.
@@ -51,7 +51,8 @@ proof fn weights_give_chance(
 ) {
   require model.is_calendar(months, planted), model.are_days(days, year_type, months)
   require 0 <= age <= days.size, run >= 0, model.has_odds(year_type, planted, age, run)
-  claim spell.chance(days[age..], run).equals(model.chance_from(year_type, planted, age, run))
+  claim spell.chance(days[age..], run)
+    .equals(model.defined_chance_from(year_type, planted, age, run))
   decreases days.size - age
 
   if model.is_safe(age, run) {
@@ -81,11 +82,15 @@ proof fn weights_give_chance(
       days[age..],
       run,
       if goes_on {
-        model.chance_from(year_type, planted, age + 1, run + 1)
+        model.defined_chance_from(year_type, planted, age + 1, run + 1)
       } else {
         ratio.of(1, 1)
       },
-      if wet > 0 { model.chance_from(year_type, planted, age + 1, 0) } else { ratio.of(1, 1) },
+      if wet > 0 {
+        model.defined_chance_from(year_type, planted, age + 1, 0)
+      } else {
+        ratio.of(1, 1)
+      },
     )
   }
 }
@@ -112,7 +117,7 @@ proof fn safety_lasts(
 
 proof fn blend_gives_chance(model: Model, planted: Date, by_type: Map<YearType, Fraction>) {
   require every year_type, chance in by_type {
-    chance.value().equals(model.chance_from(year_type, planted, 0, 0))
+    chance.value().equals(model.defined_chance_from(year_type, planted, 0, 0))
   }
 
   claim if every year_type: YearType {
@@ -122,7 +127,7 @@ proof fn blend_gives_chance(model: Model, planted: Date, by_type: Map<YearType, 
       outlook.chance_of(by_type, :dry),
       outlook.chance_of(by_type, :normal),
       outlook.chance_of(by_type, :wet),
-    ).equals(model.chance(planted))
+    ).equals(model.defined_chance(planted))
   }
 
   if every year_type: YearType {
@@ -134,9 +139,9 @@ proof fn blend_gives_chance(model: Model, planted: Date, by_type: Map<YearType, 
       outlook.chance_of(by_type, :wet),
     ]
     exact = [
-      model.chance_from(:dry, planted, 0, 0),
-      model.chance_from(:normal, planted, 0, 0),
-      model.chance_from(:wet, planted, 0, 0),
+      model.defined_chance_from(:dry, planted, 0, 0),
+      model.defined_chance_from(:normal, planted, 0, 0),
+      model.defined_chance_from(:wet, planted, 0, 0),
     ]
     outlook.weighted_keeps_order(model.outlook, given, exact)
     outlook.weighted_keeps_order(model.outlook, exact, given)
