@@ -13,8 +13,9 @@ pub data Record { readings: Readings, unmatched_codes: List<Text> }
 
 const missing_words: List<Text> = ["", "na", "nan", "null"]
 
-// A month with no zero is refused once it has this many readings, and this many missing days.
-const telling_days = 20
+// A month with no zero is refused once it reaches both of these.
+const enough_readings = 20
+const many_missing_days = 20
 
 // `missing_codes` are this gauge's own marks for a missing reading, such as -9999.
 pub fn parse(text: Str, missing_codes: [Text], max_mm: Millimeters) -> Record {
@@ -60,8 +61,8 @@ pub fn parse(text: Str, missing_codes: [Text], max_mm: Millimeters) -> Record {
 // would then be taken to rain daily.
 fn lacks_zeros(readings: Readings, month: Month) -> Bool {
   not readings.any((date, rain) => date.month == month and rain == 0)
-    and readings.count((date, _) => date.month == month) >= telling_days
-    and missing_days(readings, month) >= telling_days
+    and readings.count((date, _) => date.month == month) >= enough_readings
+    and missing_days(readings, month) >= many_missing_days
 }
 
 // Only the days between the record's first and last readings count.
@@ -97,7 +98,7 @@ fn is_above(cell: Str, limit: Millimeters) -> Bool {
   cell.replace(",", ".").to_float() is some(rough) and rough > F64(limit)
 }
 
-pub fn parse_amount(text: Str) -> Millimeters? { Millimeters.of(try number.parse(text)) }
+fn parse_amount(text: Str) -> Millimeters? { Millimeters.of(try number.parse(text)) }
 
 fn parse_date(text: Str) -> Date? {
   [day, month, year] = text.split('/').list() else return Date.parse(text)

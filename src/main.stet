@@ -16,7 +16,7 @@ import ./sheet { Mistake }
 import ./stretch { MaxChance }
 import ./timeline { Timeline }
 import ./transitions
-import ./years { Percent }
+import ./years { MinCoverage }
 
 const default_window_days = 10
 
@@ -25,22 +25,22 @@ type Threshold = Number where it > 0
 
 // Prints each planting date's chance of a damaging dry spell, and the safest window to plant in.
 data Options {
-  rain: cli.File,              // CSV of daily rain, with the columns date and rain_mm
-  crop: cli.File,              // CSV of sensitive periods, with first_day, last_day and dry_days
-  season: Season,              // the months that the outlook is for, such as 11-1
-  outlook: Outlook,            // the weights of dry, normal and wet years, such as 45/35/20
-  from: Date,                  // the first planting date, such as 2027-10-01
-  to: Date,                    // the last planting date
-  window: WindowDays?,         // days in the window (default: 10, or every date if there are fewer)
-  wet_mm: Threshold = 1,       // a day with at least this much rain is wet
-  max_mm: Threshold = 700,     // the most rain that one day may have
-  min_pairs: MinPairs = 20,    // pairs of days needed for each month, year type and weather
-  min_coverage: Percent = 80,  // percent of each season month that a year needs readings for
-  missing: List<Text>,         // a code for a missing reading, such as -9999
-  counts: Bool,                // also print the counted pairs of days
-  exact: Bool,                 // also print each chance as a fraction
-  history: Bool,               // also print how each date would have fared in past years
-  max_chance: MaxChance?,      // also recommend the dates whose chance is at most this percent
+  rain: cli.File,  // CSV of daily rain, with the columns date and rain_mm
+  crop: cli.File,  // CSV of sensitive periods, with first_day, last_day and dry_days
+  season: Season,  // the months that the outlook is for, such as 11-1
+  outlook: Outlook,  // the weights of dry, normal and wet years, such as 45/35/20
+  from: Date,  // the first planting date, such as 2027-10-01
+  to: Date,  // the last planting date
+  window: WindowDays?,  // days in the window (default: 10, or every date if there are fewer)
+  wet_mm: Threshold = 1,  // a day with at least this much rain is wet
+  max_mm: Threshold = 700,  // the most rain that one day may have
+  min_pairs: MinPairs = 20,  // pairs of days needed for each month, year type and weather
+  min_coverage: MinCoverage = 80,  // percent of each season month that a year needs readings for
+  missing: List<Text>,  // a code for a missing reading, such as -9999
+  counts: Bool,  // also print the counted pairs of days
+  exact: Bool,  // also print each chance as a fraction
+  history: Bool,  // also print how each date would have fared in past years
+  max_chance: MaxChance?,  // also recommend the dates whose chance is at most this percent
 } where from <= to, "--to is before --from"
 
 Options is cli.Cli {

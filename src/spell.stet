@@ -47,8 +47,8 @@ spec fn dry_weight(day: Day, run: Int) -> Int {
 
 spec fn wet_weight(day: Day, run: Int) -> Int { day_weight(day) - dry_weight(day, run) }
 
-// All the ways that the weather can have gone so far, as weights out of `total`.
-type Histories {
+// All the ways that the weather may go from planting up to some day, as weights out of `total`.
+type WeatherPaths {
   // The weights of those with no damage yet, by the length of the dry run that they end in. The
   // last entry also has every longer run, since those all have the same future.
   unharmed: List<Nat>,
@@ -65,18 +65,18 @@ pub fn damage_chance(days: [Day]) -> Fraction {
   claim result.numerator.value() <= result.denominator.value()
 
   longest_run = longest_run_that_matters(days)
-  var histories = Histories.start(longest_run)
-  proof only_first_has_weight(histories.unharmed, longest_run + 1, days)
+  var paths = WeatherPaths.start(longest_run)
+  proof only_first_has_weight(paths.unharmed, longest_run + 1, days)
   for at, day in days {
-    invariant eventual_damage(histories, days[at..]) == damaging_weight(days, 0, false)
-    invariant histories.total.value() * total_weight(days[at..]) == total_weight(days)
+    invariant eventual_damage(paths, days[at..]) == damaging_weight(days, 0, false)
+    invariant paths.total.value() * total_weight(days[at..]) == total_weight(days)
 
-    histories = histories.after(day, proof_only(days[at..]))
+    paths = paths.after(day, proof_only(days[at..]))
   }
 
-  proof no_days_left(histories.unharmed, longest_run + 1, days[days.size..])
+  proof no_days_left(paths.unharmed, longest_run + 1, days[days.size..])
   proof at_most_total(days, 0, false)
-  Fraction(histories.damaged, histories.total)
+  Fraction(paths.damaged, paths.total)
 }
 
 // It's at least 1, to tell a dry day from a wet one.
@@ -91,7 +91,7 @@ fn longest_run_that_matters(days: [Day]) -> Size {
   longest
 }
 
-fn Histories.start(longest_run: Size) -> Histories {
+fn WeatherPaths.start(longest_run: Size) -> WeatherPaths {
   claim result.unharmed.size == longest_run + 1
   claim every run, weight in result.unharmed {
     weight.value() == if run == 0 { 1 } else { 0 }
@@ -101,11 +101,11 @@ fn Histories.start(longest_run: Size) -> Histories {
 
   var unharmed = List.filled(longest_run + 1, natural(0))
   unharmed[0] = natural(1)
-  Histories { unharmed, damaged: natural(0), total: natural(1) }
+  WeatherPaths { unharmed, damaged: natural(0), total: natural(1) }
 }
 
 // `days` is this day and all that follow it.
-fn Histories.after(self, day: Day, days: ProofOnly<List<Day>>) -> Histories {
+fn WeatherPaths.after(self, day: Day, days: ProofOnly<List<Day>>) -> WeatherPaths {
   proved require days.size > 0, days[0] == day
   proved require @unharmed.size >= 2, limits_within(days, @unharmed.size - 1)
   claim result.unharmed.size == @unharmed.size
@@ -138,7 +138,7 @@ fn Histories.after(self, day: Day, days: ProofOnly<List<Day>>) -> Histories {
     }
   }
 
-  Histories { unharmed, damaged, total: @total.mul(scale) }
+  WeatherPaths { unharmed, damaged, total: @total.mul(scale) }
 }
 
 fn Odds.total(self) -> Int { @dry + @wet }

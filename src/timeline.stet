@@ -6,8 +6,8 @@ import ./transitions { Weather }
 // Days go by `Date.day_number`. A missing one has none.
 pub type Timeline { first_day: Int, days: List<Weather?> }
 
-pub fn Timeline.new(readings: Readings, wet_from: Millimeters) -> Timeline {
-  claim every day: Int { result.weather(day) == weather_read(readings, wet_from, day) }
+pub fn Timeline.new(readings: Readings, wet_mm: Millimeters) -> Timeline {
+  claim every day: Int { result.weather(day) == weather_read(readings, wet_mm, day) }
 
   numbers = readings.map((date, _) => date.day_number())
   (some(first_day), some(last_day)) = (numbers.min(), numbers.max())
@@ -17,10 +17,10 @@ pub fn Timeline.new(readings: Readings, wet_from: Millimeters) -> Timeline {
   for date, rain in readings {
     invariant every at, weather in days {
       is_done = not _rest.has(time.date_of_epoch_day(first_day + at))
-      weather == if is_done { weather_read(readings, wet_from, first_day + at) } else { none }
+      weather == if is_done { weather_read(readings, wet_mm, first_day + at) } else { none }
     }
 
-    days[date.day_number() - first_day] = transitions.weather(rain, wet_from)
+    days[date.day_number() - first_day] = transitions.weather(rain, wet_mm)
   }
 
   Timeline { first_day, days }
@@ -37,9 +37,9 @@ pub spec fn Timeline.weather(self, day: Int) -> Weather? {
   if 0 <= day - @first_day < @days.size { @days[day - @first_day] } else { none }
 }
 
-spec fn weather_read(readings: Readings, wet_from: Millimeters, day: Int) -> Weather? {
+spec fn weather_read(readings: Readings, wet_mm: Millimeters, day: Int) -> Weather? {
   date = time.date_of_epoch_day(day)
   if time.epoch_day(date) != day { return none }  // It's outside the calendar.
   rain = readings.get(date) else return none
-  if rain < wet_from { :dry } else { :wet }
+  if rain < wet_mm { :dry } else { :wet }
 }

@@ -25,11 +25,11 @@ pub fn count(
   readings: Readings,
   season: Season,
   year_types: YearTypes,
-  wet_from: Millimeters,
+  wet_mm: Millimeters,
 ) -> Counts {
   claim every pair: Pair {
     result.of(pair)
-      == readings.keys().count(day => ends_on(day, pair, readings, season, year_types, wet_from))
+      == readings.keys().count(day => ends_on(day, pair, readings, season, year_types, wet_mm))
   }
 
   // Gaps are never filled or bridged, so readings with a gap between each two give no pairs at all.
@@ -44,14 +44,14 @@ pub fn count(
   for at, date in dates {
     invariant every pair: Pair {
       counts.of(pair)
-        == dates[..at].count(day => ends_on(day, pair, readings, season, year_types, wet_from))
+        == dates[..at].count(day => ends_on(day, pair, readings, season, year_types, wet_mm))
     }
 
     year_type = year_types.get(season.year_of(date)) else continue
     day_before = date.plus_days(-1) else continue
     rain_before = readings.get(day_before) else continue
-    before = weather(rain_before, wet_from)
-    after = weather(readings[date], wet_from)
+    before = weather(rain_before, wet_mm)
+    after = weather(readings[date], wet_mm)
     counts.pairs.get_or_insert(Pair { year_type, month: date.month, before, after }, 0) += 1
   }
 
@@ -64,18 +64,18 @@ spec fn ends_on(
   readings: Readings,
   season: Season,
   year_types: YearTypes,
-  wet_from: Millimeters,
+  wet_mm: Millimeters,
 ) -> Bool {
   date.month == pair.month
     and year_types.get(season.year_of(date)) == pair.year_type
-    and was_read_as(readings, date.plus_days(-1), pair.before, wet_from)
-    and was_read_as(readings, date, pair.after, wet_from)
+    and was_read_as(readings, date.plus_days(-1), pair.before, wet_mm)
+    and was_read_as(readings, date, pair.after, wet_mm)
 }
 
-spec fn was_read_as(readings: Readings, date: Date?, kind: Weather, wet_from: Millimeters) -> Bool {
-  date is some(day) and readings.get(day) is some(rain) and (rain < wet_from) == (kind == :dry)
+spec fn was_read_as(readings: Readings, date: Date?, kind: Weather, wet_mm: Millimeters) -> Bool {
+  date is some(day) and readings.get(day) is some(rain) and (rain < wet_mm) == (kind == :dry)
 }
 
-pub fn weather(rain: Millimeters, wet_from: Millimeters) -> Weather {
-  if rain >= wet_from { :wet } else { :dry }
+pub fn weather(rain: Millimeters, wet_mm: Millimeters) -> Weather {
+  if rain >= wet_mm { :wet } else { :dry }
 }

@@ -13,10 +13,11 @@ pub type YearType = dry | normal | wet
 // By `Season.year_of`. A year whose season has too many gaps has no entry.
 pub type YearTypes = Map<Int, YearType>
 
-pub type Percent = Int where 1 <= it <= 100
+// It's a percent.
+pub type MinCoverage = Int where 1 <= it <= 100
 
 // A year needs readings on `min_coverage` percent of the days in each month of its season.
-pub fn classify(readings: Readings, season: Season, min_coverage: Percent) -> YearTypes {
+pub fn classify(readings: Readings, season: Season, min_coverage: MinCoverage) -> YearTypes {
   claim every year: Int {
     result.has(year) == is_covered(readings, season, year, min_coverage)
   }
@@ -67,13 +68,18 @@ spec fn is_third(year_type: YearType, lead: Int, years: Int) -> Bool {
 
 type Entry = MapEntry<Date, Millimeters>
 
-spec fn is_covered(readings: Readings, season: Season, year: Int, min_coverage: Percent) -> Bool {
+spec fn is_covered(
+  readings: Readings,
+  season: Season,
+  year: Int,
+  min_coverage: MinCoverage,
+) -> Bool {
   every month in season.start(year)..=season.end(year) {
     has_coverage(readings, month, min_coverage)
   }
 }
 
-spec fn has_coverage(readings: Readings, month: Int, min_coverage: Percent) -> Bool {
+spec fn has_coverage(readings: Readings, month: Int, min_coverage: MinCoverage) -> Bool {
   days_read(readings.entry_list(), month) * 100 >= length_of(month) * min_coverage
 }
 
@@ -128,7 +134,11 @@ fn third_of(total: Fraction, all_totals: [Fraction]) -> YearType {
 // `rain` is in the smallest unit of a reading, since totals are only compared with each other.
 data MonthOnRecord { days: Int = 0, rain: Nat = Nat.zero() }
 
-fn season_totals(readings: Readings, season: Season, min_coverage: Percent) -> Map<Int, Fraction> {
+fn season_totals(
+  readings: Readings,
+  season: Season,
+  min_coverage: MinCoverage,
+) -> Map<Int, Fraction> {
   claim every year: Int {
     result.has(year) == is_covered(readings, season, year, min_coverage)
   }
@@ -164,7 +174,7 @@ fn season_total(
   months: Map<YearMonth, MonthOnRecord>,
   season: Season,
   year: Year,
-  min_coverage: Percent,
+  min_coverage: MinCoverage,
   readings: ProofOnly<Readings>,
 ) -> Fraction? {
   proved require is_summary(months, readings.entry_list())

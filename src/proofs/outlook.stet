@@ -19,10 +19,12 @@ pub proof fn weighted_keeps_order(outlook: Outlook, less: [Ratio], more: [Ratio]
   claim outlook.weighted(less[0], less[1], less[2])
     .is_at_most(outlook.weighted(more[0], more[1], more[2]))
 
-  // Each part keeps the order, and so does each of the two additions.
+  // Each of the three parts keeps the order, and so does each of the two additions. The prover can
+  // do without some of these steps, but a reader can't, so each of those has a comment, which stops
+  // `stet prove --prune` from removing it.
   part_keeps_order(outlook, outlook.dry, less[0], more[0])
-  part_keeps_order(outlook, outlook.normal, less[1], more[1])  // The second part.
-  part_keeps_order(outlook, outlook.wet, less[2], more[2])     // The third.
+  part_keeps_order(outlook, outlook.normal, less[1], more[1])  // Kept for the first addition.
+  part_keeps_order(outlook, outlook.wet, less[2], more[2])     // Kept for the second addition.
   less_dry = outlook.part(outlook.dry, less[0])
   more_dry = outlook.part(outlook.dry, more[0])
   less_normal = outlook.part(outlook.normal, less[1])

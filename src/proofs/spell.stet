@@ -1,13 +1,13 @@
 // Why carrying runs forward gives `damaging_weight`: no day changes `eventual_damage`.
 part of spell
 
-// The weight of the histories that will be damaged once these days have passed too.
-spec fn eventual_damage(histories: Histories, days: [Day]) -> Int {
-  damage_to_come(histories.unharmed, histories.unharmed.size, days)
-    + histories.damaged.value() * total_weight(days)
+// The weight of the paths that will be damaged once these days have passed too.
+spec fn eventual_damage(paths: WeatherPaths, days: [Day]) -> Int {
+  damage_to_come(paths.unharmed, paths.unharmed.size, days)
+    + paths.damaged.value() * total_weight(days)
 }
 
-// The part of that which comes from unharmed histories whose runs are shorter than `count`.
+// The part of that which comes from unharmed paths whose runs are shorter than `count`.
 spec fn damage_to_come(unharmed: [Nat], count: Int, days: [Day]) -> Int {
   if count <= 0 or count > unharmed.size { return 0 }
   damage_to_come(unharmed, count - 1, days)

@@ -13,7 +13,7 @@ spec fn is_summary(months: Map<YearMonth, MonthOnRecord>, entries: [Entry]) -> B
   }
 }
 
-proof fn covered_month_is_on_record(readings: Readings, month: Int, min_coverage: Percent) {
+proof fn covered_month_is_on_record(readings: Readings, month: Int, min_coverage: MinCoverage) {
   claim if has_coverage(readings, month, min_coverage) { 0 <= month <= month_number(9999, 12) }
 }
 
@@ -21,7 +21,7 @@ proof fn covered_years_are_on_record(
   months: Map<YearMonth, MonthOnRecord>,
   readings: Readings,
   season: Season,
-  min_coverage: Percent,
+  min_coverage: MinCoverage,
 ) {
   require is_summary(months, readings.entry_list())
   claim every year: Int {
