@@ -71,7 +71,6 @@ These are the ones that neither SPEC.md nor README.md gives.
   so a month that has never had rain is taken to be dry for certain.
 - Chances are rounded only for printing. Nothing is decided from a rounded number.
 - A chance that would round to 0.00% or 100.00%, but isn't exactly that, is shown as <0.01% or >99.99%.
-  One that's left out is shown as `-`.
 
 ### Past years
 - A replay may begin before the year 0, or reach past 9999. Those days are missing, like any others
