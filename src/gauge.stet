@@ -29,6 +29,7 @@ pub fn parse(text: Str, missing_codes: [Text], max_mm: Millimeters) -> Record {
 
   var readings = Readings(), lines = Map<Date, Int>(), missing_cells = Set<Text>()
   sheet.each_row(text, ["date", "rain_mm"], (line, cells) => {
+    // This is kept because the proof of the first claim needs a longer search without it.
     invariant every _, rain in readings { rain <= max_mm }
 
     date = parse_date(cells[0])
